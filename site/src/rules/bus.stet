@@ -1,0 +1,180 @@
+// One bus, a minute at a time. A plan can tell it when to leave and where to rest, but only `tick`
+// moves it, and that takes a required rest whatever the plan says.
+import ./driver { Driver, max_wheel_minutes, rest_minutes }
+import ./route { Speed, Stop, leg_minutes, meeting_point }
+
+// With no bay free, the bus parks down the road, and its fans walk back and queue.
+pub const overflow_minutes = 60
+
+// The time that it takes to pull over and take stranded fans aboard.
+pub const boarding_minutes = 8
+
+pub type Activity = waiting | driving | resting | overflowing | boarding | held | broken | arrived
+
+pub type Bus {
+  pub readonly speed: Speed,
+  pub readonly stop: Stop,      // The last stop that it reached.
+  pub readonly along: Int = 0,  // The minutes driven since that stop.
+  pub readonly driver: Driver = Driver(),
+  pub readonly leaves_in: Size,
+  pub readonly held_for: Size = 0,
+  pub readonly rest_left: Size = 0,
+  pub readonly has_bay: Bool = false,
+  pub readonly chosen_rests: List<Stop> = [],
+  pub readonly pickups: List<Int> = [],  // The points on the road where fans are waiting for it.
+  pub readonly boarding_for: Int = 0,
+  pub readonly is_broken: Bool = false,
+}
+  claim @along == 0 or 0 < @along < leg_minutes(@stop, @speed)
+  claim 0 <= @boarding_for < boarding_minutes and (@boarding_for == 0 or @pickups.size > 0)
+  // A rest is taken at a stop, and is never shorter than the rule asks.
+  claim if @rest_left > 0 { @along == 0 and @driver.rested + @rest_left >= rest_minutes }
+  // A driver who isn't resting has the hours to reach the next stop.
+  claim if @rest_left == 0 {
+    @driver.at_wheel + leg_minutes(@stop, @speed) - @along <= max_wheel_minutes
+  }
+
+pub fn Bus.new(speed: Speed, leaves_in: Size = 0, from: Stop = route.origin) -> Bus {
+  Bus { speed, leaves_in, stop: from }
+}
+
+pub fn Bus.position(self) -> Int { route.position(@stop) + @along * @speed }
+
+pub fn Bus.activity(self) -> Activity {
+  if @is_broken { return :broken }
+  if @leaves_in > 0 { return :waiting }
+  if @held_for > 0 { return :held }
+  if @pickup_here() is not none { return :boarding }
+  if @rest_left > 0 {
+    return if @has_bay { :resting } else { :overflowing }
+  }
+
+  if @stop == meeting_point { :arrived } else { :driving }
+}
+
+pub fn Bus.is_under_way(self) -> Bool { @activity() is not (:broken | :arrived) }
+
+pub fn Bus.is_in_bay_at(self, stop: Int) -> Bool {
+  @stop == stop and @rest_left > 0 and @has_bay and not @is_broken
+}
+
+// A bus pulls over in the minute that it reaches the fans.
+fn Bus.pickup_here(self) -> Size? { @pickups.find_where(point => point <= @position()) }
+
+// Whether a driver who pulls in at a stop after `at_wheel` minutes of driving rests there.
+pub fn rests_at(stop: Stop, at_wheel: Int, speed: Speed, chosen: [Stop]) -> Bool {
+  if stop == meeting_point { return false }
+  chosen.has(stop) or at_wheel > max_wheel_minutes - leg_minutes(stop, speed)
+}
+
+// Lets a minute pass. `is_bay_free` is about the next stop. If the bus has just finished taking
+// fans aboard, this returns the point where they were waiting.
+pub fn Bus.tick(edit self, is_bay_free: Bool) -> ignorable Int? {
+  // Every minute on the move goes on the driver's clock, and only a full rest takes any off.
+  claim if @position() != old @position() {
+    @driver.at_wheel == old @driver.at_wheel + 1 and @driver.rested == 0
+  }
+
+  claim if @driver.at_wheel < old @driver.at_wheel { @driver.rested >= rest_minutes }
+  claim @driver.rested <= old @driver.rested + 1
+
+  match @activity() {
+    :waiting => @leaves_in -= 1
+    :held => @held_for -= 1
+    :boarding => return @board_a_minute()
+    :resting | :overflowing => @rest_a_minute()
+    :driving => @drive_a_minute(is_bay_free)
+    :broken | :arrived => {}
+  }
+
+  none
+}
+
+fn Bus.drive_a_minute(edit self, is_bay_free: Bool) {
+  require @rest_left == 0 and @stop < meeting_point
+
+  @driver.drive_a_minute()
+  @along += 1
+  if @along < leg_minutes(@stop, @speed) { return }
+
+  @stop += 1
+  @along = 0
+  if rests_at(@stop, @driver.at_wheel, @speed, @chosen_rests) {
+    @has_bay = is_bay_free
+    @rest_left = if is_bay_free { rest_minutes } else { overflow_minutes }
+  }
+}
+
+fn Bus.rest_a_minute(edit self) {
+  require @rest_left > 0
+
+  @driver.rest_a_minute()
+  @rest_left -= 1
+}
+
+fn Bus.board_a_minute(edit self) -> Int? {
+  pickup = try @pickup_here()
+  if @boarding_for + 1 < boarding_minutes {
+    @boarding_for += 1
+    return none
+  }
+
+  @boarding_for = 0
+  @pickups.remove(pickup)
+}
+
+// These are all the orders that a bus takes. None of them moves it or touches its driver's hours.
+
+pub fn Bus.choose_rests(edit self, stops: [Stop]) {
+  claim identical(self, Bus { ..old self, chosen_rests: @chosen_rests })
+
+  @chosen_rests = stops
+}
+
+pub fn Bus.leave_in(edit self, minutes: Size) {
+  claim identical(self, Bus { ..old self, leaves_in: minutes })
+
+  @leaves_in = minutes
+}
+
+pub fn Bus.hold(edit self, minutes: Size) {
+  claim identical(self, Bus { ..old self, held_for: @held_for })
+
+  @held_for += minutes
+}
+
+pub fn Bus.add_pickup(edit self, point: Int) {
+  claim identical(self, Bus { ..old self, pickups: @pickups }) and @pickups.has(point)
+
+  if not @pickups.has(point) { @pickups.push(point) }
+}
+
+pub fn Bus.break_down(edit self) {
+  claim identical(self, Bus { ..old self, is_broken: true })
+
+  @is_broken = true
+}
+
+// The rest rule as someone at the roadside would check it, without trusting the driver's clock: in
+// any four and a half hours, a bus moves for four at most, however its rests are replanned.
+fn minutes_moved(start: Bus, minutes: [(List<Stop>, Bool)]) -> Int {
+  require minutes.size <= 270
+  claim result <= 240
+
+  var bus = start, moved = 0
+  for minute, (rests, is_bay_free) in minutes {
+    invariant 0 <= moved <= minute
+    invariant moved == 0
+      or minute - moved >= 30
+      or (moved <= bus.driver.at_wheel and bus.driver.rested <= minute - moved)
+
+    before = bus.position()
+    bus.choose_rests(rests)
+    bus.tick(is_bay_free)
+    if bus.position() != before { moved += 1 }
+  }
+
+  moved
+}
+
+expect minutes_moved(Bus(60), List.filled(270, (List<Stop>(), true))) == 240
