@@ -26,6 +26,7 @@ pub type Bus {
   pub readonly is_broken: Bool = false,
 }
   claim @along == 0 or 0 < @along < leg_minutes(@stop, @speed)
+  claim @along <= @driver.at_wheel
   claim 0 <= @boarding_for < boarding_minutes and (@boarding_for == 0 or @pickups.size > 0)
   // A rest is taken at a stop, and is never shorter than the rule asks.
   claim if @rest_left > 0 { @along == 0 and @driver.rested + @rest_left >= rest_minutes }
@@ -91,7 +92,7 @@ pub fn Bus.tick(edit self, is_bay_free: Bool) -> ignorable Int? {
 }
 
 fn Bus.drive_a_minute(edit self, is_bay_free: Bool) {
-  require @rest_left == 0 and @stop < meeting_point
+  proved require @rest_left == 0 and @stop < meeting_point
 
   @driver.drive_a_minute()
   @along += 1
@@ -106,7 +107,7 @@ fn Bus.drive_a_minute(edit self, is_bay_free: Bool) {
 }
 
 fn Bus.rest_a_minute(edit self) {
-  require @rest_left > 0
+  proved require @rest_left > 0
 
   @driver.rest_a_minute()
   @rest_left -= 1

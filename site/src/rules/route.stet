@@ -17,6 +17,7 @@ const towns = [
 
 pub const origin = 0
 pub const meeting_point = 8
+pub const longest_leg = 95  // In minutes.
 
 // A distance along the road is in sixtieths of a kilometer, so that a bus at 70 km/h covers exactly
 // 70 of them in a minute.
@@ -47,7 +48,7 @@ pub fn stop_before(point: Int) -> Stop {
 
 // The minutes of driving from a stop to the next one, rounded up.
 pub fn leg_minutes(from: Stop, speed: Speed) -> Int {
-  claim if from == meeting_point { result == 0 } else { 1 <= result <= 95 }
+  claim if from == meeting_point { result == 0 } else { 1 <= result <= longest_leg }
 
   if from == meeting_point { return 0 }
   (position(from + 1) - position(from)).ceil_div(speed)
