@@ -59,6 +59,11 @@ pub fn Bus.is_in_bay_at(self, stop: Int) -> Bool {
   @stop == stop and @rest_left > 0 and @has_bay and not @is_broken
 }
 
+// Whether the next minute brings it to a stop.
+pub fn Bus.is_pulling_in(self) -> Bool {
+  @along + 1 == leg_minutes(@stop, @speed) and @activity() == :driving
+}
+
 // A bus pulls over in the minute that it reaches the fans.
 fn Bus.pickup_here(self) -> Size? { @pickups.find_where(point => point <= @position()) }
 
