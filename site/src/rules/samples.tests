@@ -1,0 +1,18 @@
+import ./bus { Bus }
+import ./manifest { FamilySize }
+import ./trip { Trip }
+
+// Buses that do 60 km/h and leave ten minutes apart, each with families of the given sizes.
+pub fn caravan(loads: [List<FamilySize>], after_minutes: Int = 0) -> Trip {
+  var trip = Trip(List.filled_by(loads.size, id => Bus(60, leaves_in: 10 * id)))
+  for bus, sizes in loads {
+    for size in sizes { expect trip.book(size, bus) }
+  }
+
+  run(edit trip, after_minutes)
+  trip
+}
+
+pub fn run(edit trip: Trip, minutes: Int) {
+  for _ in 0..minutes { trip.tick() }
+}
