@@ -1,0 +1,92 @@
+// The club's twelve buses and the fans who have booked them. The people are made up, and are the
+// same each time for the same number of tickets.
+import json { Json }
+import random
+import ./bus { Bus }
+import ./manifest { seats }
+import ./route { Speed }
+import ./trip { Trip }
+
+pub const bus_count = 12
+const minutes_between_buses = 3
+const speeds: List<Speed> = [72, 69, 73, 70, 68, 71, 73, 69, 72, 68, 70, 68]
+
+// How far each bus's bookings are from the average. Each has its opposite, so they add up to
+// nothing.
+const load_differences = [-1, 2, 0, -3, 1, 3, -2, 0, 2, -1, 1, -2]
+const family_sizes = [1, 1, 1, 2, 2, 2, 3, 3, 4, 4, 5, 6]
+
+const first_names = """
+  Ana Beatriz Bruno Caio Camila Carlos Cida Clara Davi Diego Edson Elisa Fábio Flávia Gabriel Gilberto
+  Helena Igor Iara João Jorge Júlia Larissa Leandro Lúcia Luiz Marcos Marta Mateus Nair Otávio Paula
+  Pedro Rafael Raquel Renata Sérgio Sônia Tiago Vitória Wagner Yasmin Zeca
+  """
+const surnames = """
+  Almeida Araújo Barbosa Cardoso Carvalho Conceição Costa Dias Ferreira Gomes Lima Machado Martins
+  Mendes Moreira Nascimento Nunes Pereira Ribeiro Rocha Santos Silva Souza Teixeira
+  """
+
+pub type FansPerBus = Int where 20 <= it <= seats
+
+// Times of day are in minutes since the midnight before the buses leave, so that they keep their
+// order.
+pub type StartTime = Int where 18 * 60 <= it <= 24 * 60
+pub type EscortTime = Int where (24 + 5) * 60 <= it <= (24 + 12) * 60
+
+pub data Setup {
+  start: StartTime = 21 * 60 + 40,
+  escort: EscortTime = (24 + 8) * 60,
+  fans_per_bus: FansPerBus = 37,
+}
+
+pub Setup is Json
+
+// Everywhere else, a time is the number of minutes since the first bus left.
+pub fn Setup.escort_minute(self) -> Size { @escort - @start }
+
+// A booking has the same place in its list as its family has in the manifest.
+pub data Booking { surname: Text, members: List<Text>, bus: Size }
+
+pub fn Booking.name(self) -> Text {
+  if @members is [only] { "{only} {@surname}" } else { "{@surname} family" }
+}
+
+pub fn bookings(fans_per_bus: FansPerBus) -> List<Booking> {
+  var rng = random.new(381), all = List<Booking>(), names = double_surnames()
+  rng.shuffle(edit names)
+  given: List<Text> = first_names.words().list().map(name => "{name}")
+  leeway = seats - fans_per_bus
+  for bus in 0..bus_count {
+    var tickets = fans_per_bus + load_differences[bus].clamp(-leeway, leeway)
+    while tickets > 0 {
+      size = min(tickets, family_sizes[rng.below(family_sizes.size)])
+      all.push(Booking { surname: names[all.size], members: rng.sample(given, size), bus })
+      tickets -= size
+    }
+  }
+
+  all
+}
+
+// There are more of these than seats in the caravan, so no two families share one.
+fn double_surnames() -> List<Text> {
+  names = surnames.words().list()
+  names.flat_map(first => names.filter(last => last != first).map(last => "{first} {last}"))
+}
+
+// The caravan before it leaves, with no rests planned.
+pub fn line_up(booked: [Booking]) -> Trip {
+  var trip = Trip(List.filled_by(bus_count, id => Bus(speeds[id], id * minutes_between_buses)))
+  for booking in booked {
+    if not trip.book(booking.members.size, booking.bus) { panic("a bus was oversold") }
+  }
+
+  trip
+}
+
+test "every ticket is on a bus, under a name of its own" {
+  fans_per_bus = each(20..=seats)
+  booked = bookings(fans_per_bus)
+  expect line_up(booked).manifest.fans() == bus_count * fans_per_bus
+  expect Set.of(booked.map(booking => booking.name())).size == booked.size
+}
