@@ -64,6 +64,11 @@ pub fn Bus.is_pulling_in(self) -> Bool {
   @along + 1 == leg_minutes(@stop, @speed) and @activity() == :driving
 }
 
+// What the driver's clock showed, or will show, as the bus pulls out of its last stop.
+pub fn Bus.at_wheel_on_leaving(self) -> Int {
+  if @rest_left > 0 { 0 } else { @driver.at_wheel - @along }
+}
+
 // A bus pulls over in the minute that it reaches the fans.
 fn Bus.pickup_here(self) -> Size? { @pickups.find_where(point => point <= @position()) }
 

@@ -27,8 +27,8 @@ test "a plan with too few rests gets the ones that it lacks" {
 }
 
 test "a driver may drive exactly four hours, and no more" {
-  expect not rests_at(3, 175, 60, [])
-  expect rests_at(3, 176, 60, [])
+  expect not rests_at(3, 155, 60, [])
+  expect rests_at(3, 156, 60, [])
 }
 
 test "a late start, a hold and a pickup add their minutes, and none counts as a rest" {

@@ -9,7 +9,7 @@ import ./trip { Trip }
 
 pub const bus_count = 12
 const minutes_between_buses = 3
-const speeds: List<Speed> = [72, 69, 73, 70, 68, 71, 73, 69, 72, 68, 70, 68]
+const speeds: List<Speed> = [71, 73, 72, 73, 72, 69, 70, 68, 71, 69, 70, 68]
 
 // How far each bus's bookings are from the average. Each has its opposite, so they add up to
 // nothing.

@@ -29,7 +29,7 @@ pub fn longest_to_go(bus: Bus) -> Int {
 
   standing = bus.leaves_in + bus.held_for + bus.rest_left
   boarding = bus.pickups.size * boarding_minutes - bus.boarding_for
-  at_wheel = if bus.rest_left > 0 { 0 } else { bus.driver.at_wheel - bus.along }
+  at_wheel = bus.at_wheel_on_leaving()
   standing + boarding + longest_from(bus.stop, at_wheel, bus.speed, bus.chosen_rests) - bus.along
 }
 

@@ -6,10 +6,10 @@ data Town { name: Text, km: Int, bays: Int }
 const towns = [
   Town { name: "Belo Horizonte", km: 0, bays: 0 },
   Town { name: "Itaguara", km: 95, bays: 4 },
-  Town { name: "Oliveira", km: 155, bays: 4 },
+  Town { name: "Oliveira", km: 155, bays: 5 },
   Town { name: "Perdões", km: 215, bays: 3 },
-  Town { name: "Três Corações", km: 280, bays: 3 },
-  Town { name: "São Gonçalo", km: 340, bays: 3 },
+  Town { name: "Três Corações", km: 300, bays: 3 },
+  Town { name: "São Gonçalo", km: 350, bays: 3 },
   Town { name: "Pouso Alegre", km: 400, bays: 4 },
   Town { name: "Extrema", km: 480, bays: 2 },
   Town { name: "Mairiporã", km: 560, bays: 0 },
