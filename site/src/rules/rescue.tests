@@ -1,0 +1,48 @@
+import ./samples { caravan }
+
+const distant_escort = 2000
+
+fn moves(rescue: Rescue) -> List<(Int, Int)> {
+  rescue.transfers.map(transfer => (Int(transfer.family), Int(transfer.bus))).sorted()
+}
+
+test "families go whole to the buses behind, and not to an empty one ahead" {
+  var trip = caravan([[], [4, 3], [41], [40]], after_minutes: 120)
+  trip.break_down(1)
+  rescue = propose(trip, 120, distant_escort)
+  expect moves(rescue) == [(0, 3), (1, 2)] and rescue.relief.is_empty()
+}
+
+test "one bus stops if one is enough" {
+  var trip = caravan([[2, 2], [42], [42], [40]], after_minutes: 120)
+  trip.break_down(0)
+  expect moves(propose(trip, 120, distant_escort)) == [(0, 3), (1, 3)]
+}
+
+test "a bus that a pickup would make late is passed over" {
+  var trip = caravan([[2], [42], [10]], after_minutes: 120)
+  trip.break_down(0)
+
+  // Bus 2 is due at minute 20 + 560 + 60, and a pickup takes 8.
+  expect moves(propose(trip, 120, 648)) == [(0, 2)]
+  expect moves(propose(trip, 120, 647)) == [(0, 1)]
+}
+
+test "a family that fits nowhere gets a relief bus from the last town" {
+  var trip = caravan([[5, 2], [41], [41]], after_minutes: 120)
+  trip.break_down(0)
+  rescue = propose(trip, 120, distant_escort)
+  expect moves(rescue) == [(0, 3), (1, 1)] and rescue.relief == [1]
+  expect moves(propose(trip, 120, distant_escort, only_relief: true)) == [(0, 3), (1, 3)]
+}
+
+test "two breakdowns don't count on the same seats" {
+  var trip = caravan([[3], [3], [40]], after_minutes: 120)
+  trip.break_down(0)
+  trip.break_down(1)
+  expect moves(propose(trip, 120, distant_escort)) == [(0, 3), (1, 2)]
+}
+
+test "with nobody stranded, there's nothing to do" {
+  expect propose(caravan([[3], [3]]), 0, distant_escort) == Rescue {}
+}
