@@ -40,9 +40,13 @@ pub fn Trip.needs_seats(self, family: Family) -> Bool {
   @is_stranded(family) and family.pickup is none
 }
 
+pub fn Trip.is_under_way(self, bus: Size) -> Bool {
+  bus < @buses.size and @buses[bus].is_under_way()
+}
+
 // Buses don't turn back, so only one that has yet to pass a point can pick anyone up there.
 pub fn Trip.is_behind(self, bus: Size, point: Int) -> Bool {
-  @buses[bus].is_under_way() and @buses[bus].position() <= point
+  @is_under_way(bus) and @buses[bus].position() <= point
 }
 
 pub fn Trip.tick(edit self) {
@@ -75,7 +79,7 @@ pub fn Trip.send_for(edit self, id: Size, bus: Size) -> Bool {
 
   family = @manifest.families.get(id) else return false
   point = @point_of(family)
-  if bus >= @buses.size or not @needs_seats(family) or not @is_behind(bus, point) { return false }
+  if not @needs_seats(family) or not @is_behind(bus, point) { return false }
   if not @manifest.reserve(id, bus) { return false }
   @buses[bus].add_pickup(point)
   true

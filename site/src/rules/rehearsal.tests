@@ -1,0 +1,74 @@
+import ./outcome { Outcome }
+import ./samples { caravan }
+
+test "an outcome counts each fan once" {
+  events = [Event { minute: 30, change: :break_down(0) }, Event { minute: 30, change: :hold(2) }]
+  outcome = Outcome(play(caravan([[1], [2, 2], [16]]), events, 630), 630)
+  expect (outcome.fans_stranded, outcome.fans_on_time, outcome.fans_late) == (1, 4, 16)
+  expect outcome.late_buses == [2] and outcome.last_arrival == 655 and outcome.spread() == 25
+}
+
+test "changing the past drops what came after, and keeps that minute's events" {
+  var rehearsal = Rehearsal {}
+  for minute in [10, 20, 30, 20] { rehearsal.add(Event { minute, change: :hold(0) }) }
+  expect rehearsal.events.map(event => event.minute) == [10, 20, 20]
+}
+
+test "a saved event about a bus that doesn't exist is ignored" {
+  start = caravan([[1]])
+  expect play(start, [Event { minute: 0, change: :break_down(7) }], 630) == play(start, [], 630)
+}
+
+// These are the things that the page lets an organizer do. Relief buses start at number 12.
+type AnyBus = Int where 0 <= it < 14
+type Move = wait(u8) | break_down(AnyBus) | hold(AnyBus) | add_rest(AnyBus, Stop) | stagger | rescue
+
+fn rehearse(start: Trip, moves: [Move]) -> Night {
+  var trip = copy start, now = 0, events = List<Event>()
+  for move in moves {
+    change: Change = match move {
+      :wait(minutes) => {
+        samples.run(edit trip, minutes)
+        now += minutes
+        continue
+      }
+      :break_down(bus) => :break_down(bus)
+      :hold(bus) => :hold(bus)
+      :add_rest(bus, stop) => :add_rest(bus, stop)
+      :stagger => :stagger(stagger.suggest(trip.buses, now, 620))
+      :rescue => :rescue(rescue.propose(trip, now, 620))
+    }
+
+    apply(edit trip, change)
+    events.push(Event { minute: now, change })
+  }
+
+  play(start, events, 620)
+}
+
+// A family only changes places when it's stranded, and then only to something that's beside it.
+fn expect_no_leaps(before: Trip, after: Trip) {
+  for id, family in after.manifest.families {
+    earlier = before.manifest.families[id]
+    if family.place == earlier.place { continue }
+    expect after.is_stranded(earlier)
+    expect 0 <= after.point_of(family) - before.point_of(earlier) <= 2 * route.steps_per_km
+  }
+}
+
+test "whatever has gone wrong, a rescue gets every fan to the meeting point" (
+  fans_per_bus: club.FansPerBus,
+  moves: [Move; 10],
+) {
+  set_time_limit(120s)
+  night = rehearse(club.line_up(club.bookings(fans_per_bus)), moves + [Move.rescue])
+  for minute in 1..night.minutes.size { expect_no_leaps(night.at(minute - 1), night.at(minute)) }
+
+  ending = night.at(night.last_minute())
+  var delivered = 0
+  for id, bus in ending.buses {
+    if bus.activity() == :arrived { delivered += ending.manifest.aboard(id) }
+  }
+
+  expect delivered == 12 * fans_per_bus
+}
