@@ -59,6 +59,10 @@ pub fn Bus.is_in_bay_at(self, stop: Int) -> Bool {
   @stop == stop and @rest_left > 0 and @has_bay and not @is_broken
 }
 
+pub fn Bus.is_overflowing_at(self, stop: Int) -> Bool {
+  @stop == stop and @rest_left > 0 and not @has_bay and not @is_broken
+}
+
 // Whether the next minute brings it to a stop.
 pub fn Bus.is_pulling_in(self) -> Bool {
   @along + 1 == leg_minutes(@stop, @speed) and @activity() == :driving

@@ -1,0 +1,4 @@
+.page { max-width: 1720px; margin: auto; padding: 0 16px 32px; background: none }
+header { display: flex; flex-wrap: wrap; align-items: center; gap: 2px 14px; padding: 10px 0 }
+h1 { color: var(--chosen); font-size: 20px }
+.stage { padding: 0; overflow: hidden }

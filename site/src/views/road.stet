@@ -1,0 +1,126 @@
+// The highway from above. Each bus has a lane to itself, so that none is hidden behind another.
+import ../console
+import ../rules/bus { Bus }
+import ../rules/forecast { Journey }
+import ../rules/route { Stop, meeting_point, origin }
+import ../words
+import ./scenery { Scenery, horizon, width }
+
+const lane_height = 19
+const bay_width = 16
+
+fn x_of(position: Int) -> F64 { 70.0 + F64(position) / F64(route.steps_per_km) * 1.65 }
+
+fn x_of_stop(stop: Stop) -> F64 { x_of(route.position(stop)) }
+
+pub view Road() {
+  live verge = horizon + console.trip.buses.size * lane_height + 8
+
+  <div class="road">
+    <svg viewBox="0 0 {width} {@verge}" role="group" aria-label="The road">
+      <Scenery time={console.setup.start + console.now}/>
+      <rect class="asphalt" y={horizon} width={width} height={@verge - horizon}/>
+      for stop in origin..=meeting_point { <Roadside stop={stop} verge={@verge}/> }
+      for id, bus in console.trip.buses key id {
+        journey = console.night.journeys.get(id) else continue
+        <Lane id={id} bus={bus} journey={journey}/>
+      }
+    </svg>
+  </div>
+}
+
+view Roadside(stop: Stop, verge: Int) {
+  <g transform="translate({x_of_stop(stop)} 0)">
+    <line class="post" class.finish={stop == meeting_point} y1={horizon} y2={verge}/>
+    <text class="town" y="101">{route.name(stop)}</text>
+    if stop == origin {
+      <text class="caption" y="118">"First bus {console.time(0)}"</text>
+    } else if stop == meeting_point {
+      <text class="caption" y="118">"Escort {console.time(console.escort)}"</text>
+      <path d="M-15 146v-6l5-1 4-5h11l4 5 6 1v6z" fill="#e9eefb"/>
+      <path d="M-4 132h4" stroke="#ff5b64" stroke-width="3"/>
+      <path d="M0 132h4" stroke="#4aa8ff" stroke-width="3"/>
+      <path d="M-8 146h0M8 146h0" stroke="#050912" stroke-width="6" stroke-linecap="round"/>
+    } else {
+      <Bays stop={stop}/>
+    }
+  </g>
+}
+
+view Bays(stop: Stop) {
+  live parked = console.trip.buses.count(bus => bus.is_in_bay_at(stop))
+  live outside = console.trip.buses.count(bus => bus.is_overflowing_at(stop))
+  live left = -route.bays(stop) * bay_width / 2
+
+  <g role="img" aria-label="{route.name(stop)}: {@parked} of {route.bays(stop)} bays taken">
+    <path class="canopy" class.full={@outside > 0} d="M{@left - 4} 114l5-6H{-@left - 1}l5 6z"/>
+    for bay in 0..route.bays(stop) {
+      <rect
+        class="bay"
+        class.taken={bay < @parked}
+        x={@left + bay * bay_width + 2}
+        y="117"
+        width="12"
+        height="14"
+        rx="2"
+      />
+    }
+  </g>
+  if @outside > 0 {
+    <text class="overflow-count" y="145">"+{@outside} overflow"</text>
+  }
+}
+
+view Lane(id: Size, bus: Bus, journey: Journey) {
+  live is_selected = id == console.selected
+
+  <g
+    class="lane"
+    class.selected={@is_selected}
+    transform="translate(0 {horizon + 14 + id * lane_height})"
+    role="button"
+    tabindex="0"
+    aria-label={words.bus(id)}
+    aria-pressed={@is_selected}
+    on.click={console.select(id)}
+    on.keydown.enter={console.select(id)}
+    on.keydown.space.prevent={console.select(id)}
+  >
+    <rect class="strip" y="-9.5" width={width} height={lane_height}/>
+    <line class="marking" x2={width} y1="9.5" y2="9.5"/>
+    <text class="lane-number" x="16" y="4">"{id + 1}"</text>
+    for visit in journey.visits key visit.stop {
+      if visit.rest != :no_rest {
+        <circle class="rest {visit.rest.name}" cx={x_of_stop(visit.stop)} r="4.5"/>
+      }
+    }
+    if not bus.is_broken {
+      for point in bus.pickups { <path class="call" d="M{x_of(point)} -6l6 6-6 6-6-6z"/> }
+    }
+    <Coach id={id} bus={bus}/>
+    <Arrival journey={journey}/>
+  </g>
+}
+
+// The front of the bus is at its position.
+view Coach(id: Size, bus: Bus) {
+  <g class="coach {bus.activity().name}" style.translate="{x_of(bus.position())}px">
+    <path class="beam" d="M0 1l26-6v12L0 4z"/>
+    <path class="body" d="M-34-7H-4q4 0 4 6v6H-36V-5q0-2 2-2"/>
+    <path class="windows" d="M-20-3H-1"/>
+    <path class="wheels" d="M-28 6h0M-7 6h0"/>
+    <text x="-28" y="2.5">"{id + 1}"</text>
+  </g>
+}
+
+view Arrival(journey: Journey) {
+  late = journey.minutes_late(console.escort)
+
+  <text class="arrival" class.late={late > 0 or journey.arrival is none} x="1004" y="4">
+    match journey.arrival {
+      none => "broken down"
+      some(minute) if late > 0 => "{console.time(minute)} · {late} late"
+      some(minute) => "{console.time(minute)}"
+    }
+  </text>
+}
