@@ -17,7 +17,19 @@
   --faint: #9aa9c8;
 }
 
-body { background: var(--night); font-variant-numeric: tabular-nums }
+/* The look's grays give way to the blues of the night. */
+:root, .dark {
+  --background: var(--night);
+  --card: var(--panel);
+  --popover: #18233d;
+  --muted: #1c2846;
+  --secondary: #243254;
+  --accent: #243254;
+  --border: var(--line);
+  --muted-foreground: var(--faint);
+}
+
+body { font-variant-numeric: tabular-nums }
 h1, h2, h3, p { margin: 0 }
 
 .panel {

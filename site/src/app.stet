@@ -1,15 +1,29 @@
 // A console for rehearsing a supporters' club's overnight trip to an away match.
+import icons { Icon }
+import widgets/toasts
+import ./console
 import ./views/road { Road }
 import ./views/transport { Transport }
+import ./views/verdict { Verdict }
 
 view Page() {
   <div class="page dark">
     <header>
       <h1>"Away Match Bus Caravan"</h1>
       <p class="muted">"Belo Horizonte → São Paulo, overnight on the Fernão Dias"</p>
+      <div class="tools">
+        <button class="ghost" disabled={not console.can_undo} on.click={console.step_back()}>
+          <Icon name={icons.undo_2}/> "Undo"
+        </button>
+        <button class="ghost" disabled={not console.can_redo} on.click={console.step_forward()}>
+          <Icon name={icons.redo_2}/> "Redo"
+        </button>
+      </div>
     </header>
     <main>
+      <div class="top"><Verdict/></div>
       <section class="panel stage" aria-label="Rehearsal"><Transport/><Road/></section>
     </main>
+    <toasts.ToastList/>
   </div>
 }

@@ -1,12 +1,18 @@
 // The page's state: the saved rehearsal, the minute on the clock, and what follows from those.
 import storage
+import extra/undo
+import widgets/toasts
 import ./rules/club
 import ./rules/outcome { Outcome }
-import ./rules/rehearsal { Rehearsal }
+import ./rules/rehearsal { Change, Event, EventMinute, Rehearsal }
 import ./words
 
-live saved = storage.slot("rehearsal", Rehearsal {})
-var cursor = 0
+// Undo brings back the clock too, so that she sees what it has changed.
+type Snapshot { rehearsal: Rehearsal, minute: Int }
+
+var history = undo.History<Snapshot>.new()
+live saved = storage.slot("rehearsal", Rehearsal {}, on.outside_change: @history.clear())
+var cursor: Int = @saved.value.events.last()?.minute else 0
 var chosen_bus: Size = 0
 
 pub live setup = @saved.value.setup
@@ -35,3 +41,36 @@ pub fn time(minute: Int) -> Text { words.clock(@setup.start + minute) }
 pub fn select(bus: Size) { @chosen_bus = bus }
 
 pub fn wind_to(minute: Int) { @cursor = minute.clamp(0, @end) }
+
+// Makes a change at the minute on the clock.
+pub fn make(change: Change) {
+  minute =
+    EventMinute.of(@now) else return toasts.show("The match is long over. Wind the clock back.")
+  if @past_count < @events.size {
+    dropped = (@events.size - @past_count).with_noun("later event", "later events")
+    toasts.show("The night now goes differently, without {dropped}. Undo puts it back.")
+  }
+
+  @history.record(snapshot())
+  @saved.change(it => it.add(Event { minute, change }))
+}
+
+pub live can_undo = @history.can_undo()
+pub live can_redo = @history.can_redo()
+
+pub fn step_back() {
+  var state = snapshot()
+  if @history.undo(edit state) { restore(state) }
+}
+
+pub fn step_forward() {
+  var state = snapshot()
+  if @history.redo(edit state) { restore(state) }
+}
+
+fn snapshot() -> Snapshot { Snapshot { rehearsal: @saved.value, minute: @now } }
+
+fn restore(state: Snapshot) {
+  @saved.set(state.rehearsal)
+  @cursor = state.minute
+}

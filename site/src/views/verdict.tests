@@ -1,0 +1,58 @@
+import test_tabs { css, open_tab }
+
+with test_tabs
+
+const unplanned: List<Text> = ["330 of 444", "08:06", "1 h 38", "13"]
+
+test "with no plan, three buses are late" {
+  tab = open_tab("/")
+
+  // Buses 6, 7 and 9 carry 40, 35 and 39. Bus 6 leaves at 21:55, drives 491 minutes and overflows
+  // twice.
+  expect tab.is_visible("3 buses will miss the 08:00 escort")
+  expect tab.texts(css(".verdict dd")) == unplanned
+  expect tab.texts(css(".arrival.late")) == ["08:06 · 6 late", "08:01 · 1 late", "08:01 · 1 late"]
+  expect tab.count(css(".rest.overflow")) == 13
+}
+
+test "staggering brings the caravan in together, and every driver still rests twice" {
+  tab = open_tab("/")
+  tab.click("Stagger the rests")
+  expect tab.is_visible("Everyone will make the 08:00 escort")
+  expect tab.texts(css(".verdict dd")) == ["444 of 444", "07:00", "7 min", "0"]
+  for bus in 1..=12 {
+    expect tab.count(css("[aria-label='Bus {bus}'] .rest.in_bay")) == 2
+  }
+
+  tab.type("Time", "620")
+  expect tab.is_visible("Chegamos! Everyone made the 08:00 escort")
+}
+
+test "staggering twice is one step, which can be undone and redone" {
+  tab = open_tab("/")
+  tab.click("Stagger the rests")
+  tab.click("Stagger the rests")
+  expect tab.is_visible("No better plan was found from here.")
+  tab.click("Undo")
+  expect tab.texts(css(".verdict dd")) == unplanned and tab.is_disabled("Undo")
+  tab.click("Redo")
+  expect tab.is_visible("Everyone will make the 08:00 escort")
+}
+
+test "a rehearsal outlasts a reload, and winding back shows what was known then" {
+  tab = open_tab("/")
+  tab.type("Time", "60")
+  tab.click("Stagger the rests")
+  tab.reload()
+  expect tab.texts(css(".clock")) == ["22:40"] and tab.is_visible("444 of 444")
+  tab.type("Time", "59")
+  expect tab.texts(css(".verdict dd")) == unplanned
+}
+
+test "Undo can't erase what another tab has done" {
+  (first, second) = (open_tab("/"), open_tab("/"))
+  first.type("Time", "60")
+  first.click("Stagger the rests")
+  second.click("Stagger the rests")
+  expect first.is_visible("7 min") and first.is_disabled("Undo")
+}
