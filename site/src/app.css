@@ -4,3 +4,10 @@ h1 { color: var(--chosen); font-size: 20px }
 .stage { padding: 0; overflow: hidden }
 .tools { display: flex; flex-wrap: wrap; margin-inline-start: auto }
 main { display: grid; grid-template-columns: minmax(0, 1fr); gap: 12px; align-items: start }
+aside { display: grid; gap: 12px }
+
+@media (min-width: 1240px) {
+  main { grid-template-columns: minmax(0, 1fr) 330px; grid-template-rows: auto auto 1fr }
+  .top { grid-column: 1 / -1 }
+  aside { grid-area: 2 / 2 / span 2 }
+}

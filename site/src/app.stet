@@ -1,7 +1,9 @@
 // A console for rehearsing a supporters' club's overnight trip to an away match.
 import icons { Icon }
 import widgets/toasts
+import widgets/tooltips
 import ./console
+import ./views/bus_panel { BusPanel }
 import ./views/road { Road }
 import ./views/transport { Transport }
 import ./views/verdict { Verdict }
@@ -23,7 +25,11 @@ view Page() {
     <main>
       <div class="top"><Verdict/></div>
       <section class="panel stage" aria-label="Rehearsal"><Transport/><Road/></section>
+      <aside>
+        <BusPanel id={console.selected}/>
+      </aside>
     </main>
+    <tooltips.Tooltips/>
     <toasts.ToastList/>
   </div>
 }

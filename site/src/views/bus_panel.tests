@@ -1,0 +1,54 @@
+import test_tabs { css, open_tab, wait }
+
+with test_tabs
+
+test "the panel follows the chosen bus through its first rest" {
+  tab = open_tab("/")
+  tab.click("Bus 2")
+  expect tab.is_visible("39 aboard, 5 spare")
+  expect (tab.count(css(".seat.booked")), tab.count(css(".seat.spare"))) == (39, 5)
+
+  // It leaves at minute 3, and at 73 km/h its first three legs take 79, 50 and 50.
+  tab.type("Time", "211")
+  expect tab.is_visible("Resting at Perdões, 1 min to go")
+  expect tab.is_visible("Driven since a rest: 2 h 59 of 4 h 00")
+  tab.type("Time", "212")
+  expect tab.is_visible("Leaving Perdões")
+    and tab.is_visible("Driven since a rest: 0 min of 4 h 00")
+}
+
+test "holds add up" {
+  tab = open_tab("/")
+  tab.type("Time", "60")
+  tab.click("Hold it 15 min")
+  tab.click("Hold it 15 min")
+  tab.type("Time", "70")
+  expect tab.is_visible("Held up at km 71, 20 min to go")
+}
+
+test "a breakdown stops the clock, strands the fans, and can't be done twice" {
+  tab = open_tab("/")
+  tab.click("Play")
+  wait(1s)
+  tab.click("Break it down")
+  expect tab.is_visible("Play") and tab.is_visible("36 fans are stranded")
+  expect tab.is_disabled("Break it down") and tab.is_disabled("Hold it 15 min")
+}
+
+test "a bus that has arrived can't be broken down" {
+  tab = open_tab("/")
+  tab.type("Time", "620")
+  expect tab.is_visible("At the meeting point") and tab.is_disabled("Break it down")
+}
+
+test "a change in the past says what it drops, and Undo brings that back" {
+  tab = open_tab("/")
+  tab.type("Time", "60")
+  tab.click("Break it down")
+  tab.type("Time", "30")
+  tab.click("Hold it 15 min")
+  expect tab.is_visible("The night now goes differently, without 1 later event. Undo puts it back.")
+  tab.click("Undo")
+  tab.type("Time", "60")
+  expect tab.is_visible("Broken down at km 71")
+}
