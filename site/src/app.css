@@ -4,7 +4,7 @@ h1 { color: var(--chosen); font-size: 20px }
 .stage { padding: 0; overflow: hidden }
 .tools { display: flex; flex-wrap: wrap; margin-inline-start: auto }
 main { display: grid; grid-template-columns: minmax(0, 1fr); gap: 12px; align-items: start }
-aside { display: grid; gap: 12px }
+aside { display: grid; gap: 12px; outline: none }
 
 @media (min-width: 1240px) {
   main { grid-template-columns: minmax(0, 1fr) 330px; grid-template-rows: auto auto 1fr }

@@ -4,6 +4,8 @@ import widgets/toasts
 import widgets/tooltips
 import ./console
 import ./views/bus_panel { BusPanel }
+import ./views/departures { Departures }
+import ./views/rescue_panel { RescuePanel }
 import ./views/road { Road }
 import ./views/transport { Transport }
 import ./views/verdict { Verdict }
@@ -25,9 +27,11 @@ view Page() {
     <main>
       <div class="top"><Verdict/></div>
       <section class="panel stage" aria-label="Rehearsal"><Transport/><Road/></section>
-      <aside>
+      <aside tabindex="-1">
+        <RescuePanel/>
         <BusPanel id={console.selected}/>
       </aside>
+      <section class="panel stack" aria-label="Details"><Departures/></section>
     </main>
     <tooltips.Tooltips/>
     <toasts.ToastList/>

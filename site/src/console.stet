@@ -4,7 +4,7 @@ import extra/undo
 import widgets/toasts
 import ./rules/club
 import ./rules/outcome { Outcome }
-import ./rules/rehearsal { Change, Event, EventMinute, Rehearsal }
+import ./rules/rehearsal { Change, Event, Rehearsal }
 import ./words
 
 // Undo brings back the clock too, so that she sees what it has changed.
@@ -29,7 +29,8 @@ pub live night = rehearsal.play(@line_up, @events[..@past_count], @escort)
 pub live outcome = Outcome(@night, @escort)
 
 // The end of the slider allows for every event, so that it doesn't move while it's being dragged.
-pub live end = max(@escort, rehearsal.play(@line_up, @events, @escort).last_minute())
+live last_minute = rehearsal.play(@line_up, @events, @escort).last_minute()
+pub live end = @last_minute.clamp(@escort, rehearsal.last_event_minute)
 pub live now = min(@cursor, @end)
 pub live trip = @night.at(@now)
 
@@ -42,17 +43,21 @@ pub fn select(bus: Size) { @chosen_bus = bus }
 
 pub fn wind_to(minute: Int) { @cursor = minute.clamp(0, @end) }
 
+// The night as it would go with one more change, made now.
+pub fn preview(change: Change) -> rehearsal.Night {
+  rehearsal.play(@line_up, @events[..@past_count] + [Event { minute: @now, change }], @escort)
+}
+
 // Makes a change at the minute on the clock.
 pub fn make(change: Change) {
-  minute =
-    EventMinute.of(@now) else return toasts.show("The match is long over. Wind the clock back.")
+  event = Event { minute: @now, change }
   if @past_count < @events.size {
     dropped = (@events.size - @past_count).with_noun("later event", "later events")
     toasts.show("The night now goes differently, without {dropped}. Undo puts it back.")
   }
 
   @history.record(snapshot())
-  @saved.change(it => it.add(Event { minute, change }))
+  @saved.change(it => it.add(event))
 }
 
 pub live can_undo = @history.can_undo()

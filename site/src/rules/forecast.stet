@@ -8,6 +8,8 @@ pub type Rest = no_rest | in_bay | overflow
 
 pub data Departure { minute: Int, latest_safe: Int }
 
+pub fn Departure.is_safe(self) -> Bool { @minute <= @latest_safe }
+
 // A bus's time at one stop. If it drives straight past, it leaves in the minute that it arrives.
 pub data Visit {
   stop: Stop,

@@ -43,6 +43,17 @@ text { fill: var(--ink); font-size: 11px; text-anchor: middle }
 .coach text { fill: var(--night); font-size: 9.5px; font-weight: 700 }
 .coach.broken text { fill: var(--ink) }
 
+.deadlines { fill: var(--chosen); text-anchor: start }
+.leave-by { font-size: 15px; font-weight: 700 }
+.leave-by.unsafe { fill: var(--tight) }
+
+.legend { display: flex; flex-wrap: wrap; gap: 2px 20px; margin: 0; padding: 6px 16px; border-top: 1px solid var(--line); color: var(--faint); font-size: 12px }
+.legend li { display: flex; align-items: center; gap: 6px; margin: 0 }
+i { width: 10px; height: 10px; border-radius: 50% }
+i.in_bay { background: var(--safe) }
+i.overflow { border: 2.5px solid var(--trouble) }
+i.boarding { border-radius: 0; background: var(--pickup); rotate: 45deg; scale: 0.85 }
+
 @keyframes hazard { to { stroke: var(--chosen) } }
 
 @media (prefers-reduced-motion: reduce) {

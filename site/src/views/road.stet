@@ -1,6 +1,8 @@
 // The highway from above. Each bus has a lane to itself, so that none is hidden behind another.
+import icons { Icon }
 import ../console
-import ../rules/bus { Bus }
+import ../rules/bus { Bus, boarding_minutes, overflow_minutes }
+import ../rules/driver { rest_minutes }
 import ../rules/forecast { Journey }
 import ../rules/route { Stop, meeting_point, origin }
 import ../words
@@ -17,7 +19,7 @@ pub view Road() {
   live verge = horizon + console.trip.buses.size * lane_height + 8
 
   <div class="road">
-    <svg viewBox="0 0 {width} {@verge}" role="group" aria-label="The road">
+    <svg viewBox="0 0 {width} {@verge + 44}" role="group" aria-label="The road">
       <Scenery time={console.setup.start + console.now}/>
       <rect class="asphalt" y={horizon} width={width} height={@verge - horizon}/>
       for stop in origin..=meeting_point { <Roadside stop={stop} verge={@verge}/> }
@@ -25,8 +27,15 @@ pub view Road() {
         journey = console.night.journeys.get(id) else continue
         <Lane id={id} bus={bus} journey={journey}/>
       }
+      <Deadlines y={@verge}/>
     </svg>
   </div>
+  <ul class="legend">
+    <li><i class="in_bay"></i>"Rest in a bay, {rest_minutes} min"</li>
+    <li><i class="overflow"></i>"Overflow, {overflow_minutes} min"</li>
+    <li><i class="boarding"></i>"Pickup, {boarding_minutes} min"</li>
+    <li class="tight"><Icon name={icons.triangle_alert}/>"Due to leave later than is safe"</li>
+  </ul>
 }
 
 view Roadside(stop: Stop, verge: Int) {
@@ -123,4 +132,24 @@ view Arrival(journey: Journey) {
       some(minute) => "{console.time(minute)}"
     }
   </text>
+}
+
+// The selected bus's latest safe departure, under each stop.
+view Deadlines(y: Int) {
+  journey = console.night.journeys.get(console.selected) else return
+
+  <text class="deadlines" x="16" y={y + 16}>
+    "Latest safe departure for {words.bus(console.selected)}"
+  </text>
+  for visit in journey.visits key visit.stop {
+    departure = visit.departure else continue
+    <text
+      class="leave-by"
+      class.unsafe={not departure.is_safe()}
+      x={x_of_stop(visit.stop)}
+      y={y + 35}
+    >
+      {console.time(departure.latest_safe)}
+    </text>
+  }
 }

@@ -1,0 +1,61 @@
+import test_tabs { css, open_tab }
+
+with test_tabs
+
+// Bus 2 does 73 km/h, so its legs take 79, 50, 50, 70, 42, 42, 66 and 66 minutes.
+
+test "the latest safe departures count back from the escort, with an hour for each rest ahead" {
+  tab = open_tab("/")
+  tab.click("Bus 2")
+  latest: List<Text> = ["22:15", "23:34", "00:24", "02:14", "03:24", "04:06", "04:48", "06:54"]
+  expect tab.texts(css("[data-cell^='2-'] strong")) == latest
+  expect tab.texts(css(".leave-by")) == latest
+  expect tab.texts(css("[data-cell^='2-'] small")) == [
+    "leaves 21:43", "passes 23:02", "passes 23:52", "rests to 01:12",
+    "passes 02:22", "passes 03:04", "passes 03:46", "rests to 05:22",
+  ]
+}
+
+test "a departure is flagged once it's after the latest safe one" {
+  tab = open_tab("/")
+
+  // Bus 12 leaves Extrema on the very minute, and Bus 7 a minute after.
+  expect tab.count(css("[data-cell='12-7'] .tight")) == 0
+  expect tab.count(css("[data-cell='7-7'] .tight")) == 1
+}
+
+test "a required rest can't be dropped" {
+  tab = open_tab("/")
+  tab.click(css("[data-cell='2-3']"))
+  expect tab.is_visible(
+    "This rest is required, or the driver would pass 4 h 00 before Três Corações."
+  )
+  expect tab.is_disabled("Undo")
+}
+
+test "an earlier rest moves the later ones, and can be dropped again" {
+  tab = open_tab("/")
+  tab.click(css("[data-cell='2-2']"))
+  expect tab.texts(css("[data-cell^='2-'].in_bay small")) == ["rests to 00:22", "rests to 04:16"]
+  tab.click(css("[data-cell='2-2']"))
+  expect tab.texts(css("[data-cell^='2-'].in_bay small")) == ["rests to 01:12", "rests to 05:22"]
+}
+
+test "a pickup brings forward the latest departures before it, and not those after" {
+  tab = open_tab("/")
+
+  // Bus 1 is just past Itaguara, and Bus 4 has yet to reach it.
+  tab.type("Time", "85")
+  expect tab.texts(css("[data-cell^='4-'] strong"))[1..3].join(" ") == "23:34 00:24"
+  tab.click("Break it down")
+  tab.click("Send this rescue")
+  expect tab.texts(css("[data-cell^='4-'] strong"))[1..3].join(" ") == "23:26 00:24"
+}
+
+test "a stop that's behind a bus can't be changed, and a broken bus has none ahead" {
+  tab = open_tab("/")
+  tab.type("Time", "82")
+  expect tab.is_disabled(css("[data-cell='2-1']")) and not tab.is_disabled(css("[data-cell='2-2']"))
+  tab.click("Break it down")
+  expect tab.count(css("[data-cell^='1-']")) == 2
+}

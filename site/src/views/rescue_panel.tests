@@ -1,0 +1,81 @@
+import test_tabs { css, open_tab, wait }
+
+with test_tabs
+
+test "the first bus's fans are shared among the buses behind that have time to stop" {
+  tab = open_tab("/")
+  tab.type("Time", "60")
+  tab.click("Break it down")
+  expect tab.is_visible("36 fans need seats")
+
+  // Buses 7 and 12 have nine seats each, but no time. The next emptiest have 38 between them, and
+  // the smallest gaps are filled first. Bus 4 leaves at 21:49, takes 59 minutes to get there, and 8
+  // to load.
+  expect tab.texts(css(".ride")) == [
+    "Bus 3 takes 7 at km 71, by 22:54",
+    "Bus 4 takes 8 at km 71, by 22:56",
+    "Bus 5 takes 6 at km 71, by 23:00",
+    "Bus 8 takes 7 at km 71, by 23:12",
+    "Bus 10 takes 8 at km 71, by 23:17",
+  ]
+
+  tab.click("Send this rescue")
+  tab.click("Bus 4")
+  expect tab.is_visible("34 aboard, 8 to pick up, 2 spare") and tab.count(css(".seat.kept")) == 8
+  expect tab.count(css(".call")) == 5
+  tab.type("Time", "76")
+  expect tab.is_visible("42 aboard, 2 spare") and tab.count(css(".seat.rescued")) == 8
+  expect tab.count(css(".ride")) == 3
+}
+
+test "the last bus has nobody behind it, so a relief bus is hired" {
+  tab = open_tab("/")
+  tab.type("Time", "48")
+  tab.click("Bus 12")
+  tab.click("Break it down")
+
+  // It leaves in 45 minutes, takes 14 over the 17 km, and 8 to load.
+  expect tab.texts(css(".ride")) == ["Bus 13 (relief) takes 35 at km 17, by 23:35"]
+  tab.click("Send this rescue")
+  tab.click("Bus 13")
+  expect tab.is_visible("0 aboard, 35 to pick up, 9 spare")
+
+  // The selected bus no longer exists.
+  tab.click("Undo")
+  expect tab.count(css(".lane")) == 12 and tab.is_visible("36 aboard, 8 spare")
+}
+
+test "a rescue ends as its proposal said" {
+  tab = open_tab("/")
+  tab.click("Stagger the rests")
+  tab.type("Time", "60")
+  tab.click("Bus 8")
+  tab.click("Break it down")
+  if each(false, true) { tab.click("Use only relief buses") }
+  promised = tab.texts(css(".result"))
+  tab.click("Send this rescue")
+  tab.type("Time", "620")
+  figures = tab.texts(css(".verdict dd"))
+  expect figures[0] == "444 of 444"
+  expect promised == ["Everyone makes the escort. The last bus is in at {figures[1]}."]
+}
+
+test "buses that go by while she waits are no longer offered" {
+  tab = open_tab("/")
+  tab.type("Time", "60")
+  tab.click("Break it down")
+  tab.click("Play")
+  wait(4s)
+  tab.click("Pause and find seats")
+  expect tab.texts(css(".ride strong")) == ["Bus 13 (relief)"]
+}
+
+test "if a rescuer breaks down, its own fans and those it was going for all need seats" {
+  tab = open_tab("/")
+  tab.type("Time", "60")
+  tab.click("Break it down")
+  tab.click("Send this rescue")
+  tab.click("Bus 4")
+  tab.click("Break it down")
+  expect tab.is_visible("42 fans need seats")
+}
