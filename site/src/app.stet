@@ -4,7 +4,7 @@ import widgets/toasts
 import widgets/tooltips
 import ./console
 import ./views/bus_panel { BusPanel }
-import ./views/departures { Departures }
+import ./views/details { Details }
 import ./views/rescue_panel { RescuePanel }
 import ./views/road { Road }
 import ./views/transport { Transport }
@@ -31,7 +31,7 @@ view Page() {
         <RescuePanel/>
         <BusPanel id={console.selected}/>
       </aside>
-      <section class="panel stack" aria-label="Details"><Departures/></section>
+      <Details/>
     </main>
     <tooltips.Tooltips/>
     <toasts.ToastList/>

@@ -26,7 +26,7 @@ pub view Departures() {
   live journeys = console.night.journeys
   live rows =
     List.filled_by(@journeys.size, bus => Row { number: bus + 1, arrival: @journeys[bus].arrival })
-  live table = data_table.table(@rows, row => "{row.number}", columns(), is_paged: false)
+  live table = data_table.table(@rows, row => "{row.number}", columns())
 
   <p class="muted">
     "The large time is the " <strong>"latest safe departure"</strong>
@@ -47,6 +47,7 @@ pub view Departures() {
       }
     }
   </data_table.Table>
+  if @table.page_count > 1 { <data_table.Footer table={@table}/> }
 }
 
 view Arrival(minute: Int?) {
