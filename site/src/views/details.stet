@@ -1,11 +1,13 @@
 // The tabs under the road.
 import widgets/tabs
 import ./departures { Departures }
+import ./passengers { Passengers }
 import ./rest_chart { RestChart }
 
 table Detail | label: Str {
   departures | "Safe departures"
   stops      | "Rest stops"
+  passengers | "Passengers"
 }
 
 pub view Details() {
@@ -25,6 +27,7 @@ pub view Details() {
       match @shown {
         :departures => <Departures/>
         :stops => <RestChart/>
+        :passengers => <Passengers/>
       }
     </tabs.Panel>
   </section>

@@ -1,0 +1,53 @@
+// Where every passenger is, at the minute on the clock.
+import fields
+import extra/data_table { DataTable }
+import ../console
+import ../rules/manifest { Family }
+import ../rules/route
+import ../words
+
+data Row { surname: Text, members: Text, size: Int, place: Text, status: Text }
+Row is fields.Fields
+
+fn row_of(id: Size) -> Row {
+  family = console.trip.manifest.families[id]
+  booking = console.bookings[id]
+  Row {
+    surname: booking.surname,
+    members: booking.members.join(", "),
+    size: family.size,
+    place: match family.place {
+      :on_bus(bus) => words.bus(bus)
+      :at_stop(stop) => "{route.name(stop)} stop"
+    },
+    status: status(family, booking.bus),
+  }
+}
+
+fn status(family: Family, booked: Size) -> Text {
+  if family.pickup is some(bus) { return "Waiting for {words.bus(bus)}" }
+  if console.trip.is_stranded(family) { return "Stranded" }
+  if family.place == :on_bus(booked) { "As booked" } else { "Moved from {words.bus(booked)}" }
+}
+
+pub view Passengers() {
+  live families = console.trip.manifest.families
+  live at_stops =
+    @families.filter(family => family.place is :at_stop(_)).sum(family => Int(family.size))
+  live on_buses =
+    List.filled_by(console.trip.buses.size, bus => console.trip.manifest.aboard(bus)).sum()
+  live rows = List.filled_by(@families.size, id => row_of(id))
+  live columns = [
+    data_table.column("surname", "Family"),
+    data_table.column("members", "Who", sortable: false, cell_class: "wrap"),
+    data_table.column("size", "Seats", searchable: false),
+    data_table.column("place", "Where", filter: true),
+    data_table.column("status", "Status", filter: true),
+  ]
+  live table = data_table.table(@rows, row => row.surname, @columns, default_sort: "surname")
+
+  <p class="head-count muted">
+    "Head count at {console.time(console.now)}: {@on_buses} on buses and {@at_stops} at stops."
+  </p>
+  <DataTable table={@table} label="Passengers"/>
+}

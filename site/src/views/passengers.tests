@@ -1,0 +1,25 @@
+import test_tabs { css, open_tab, role, wait }
+import ../rules/club
+
+test "a family can be followed from its bus, to a stop, to another bus" with test_tabs {
+  booking = club.bookings(37).first_where(first => first.members.size > 2) else panic("no family")
+  tab = open_tab("/")
+  tab.click("Passengers")
+  tab.type(css("input[type=search]"), "{booking.surname} {booking.members.join(" ")}")
+  wait(1s)
+  who: List<Text> = [booking.surname, booking.members.join(", "), "{booking.members.size}"]
+  expect tab.texts(css("td")) == who + ["Bus 1", "As booked"]
+
+  tab.type("Time", "190")
+  tab.click("Break it down")
+  expect tab.texts(css("td")) == who + ["Perdões stop", "Stranded"]
+  expect tab.is_visible("Head count at 00:50: 408 on buses and 36 at stops.")
+
+  tab.click("Use only relief buses")
+  tab.click("Send this rescue")
+  expect tab.texts(css("td")) == who + ["Perdões stop", "Waiting for Bus 13"]
+
+  tab.type("Time", "{190 + 45 + 8}")
+  expect tab.texts(css("td")) == who + ["Bus 13", "Moved from Bus 1"]
+  expect tab.is_visible("Head count at 01:43: 444 on buses and 0 at stops.")
+}
