@@ -5,6 +5,7 @@ import widgets/tooltips
 import ./console
 import ./views/bus_panel { BusPanel }
 import ./views/details { Details }
+import ./views/log { EventLog }
 import ./views/rescue_panel { RescuePanel }
 import ./views/road { Road }
 import ./views/transport { Transport }
@@ -30,6 +31,7 @@ view Page() {
       <aside tabindex="-1">
         <RescuePanel/>
         <BusPanel id={console.selected}/>
+        <EventLog/>
       </aside>
       <Details/>
     </main>

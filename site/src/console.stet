@@ -60,6 +60,12 @@ pub fn make(change: Change) {
   @saved.change(it => it.add(event))
 }
 
+pub fn start_over() {
+  @history.record(snapshot())
+  @saved.change(it => it.events.clear())
+  @cursor = 0
+}
+
 pub live can_undo = @history.can_undo()
 pub live can_redo = @history.can_redo()
 

@@ -14,6 +14,11 @@ pub fn set_pace(chosen: Pace) { @pace = chosen }
 
 pub fn pause() { @is_playing = false }
 
+pub fn jump_to(minute: Int) {
+  pause()
+  console.wind_to(minute)
+}
+
 pub fn toggle() {
   if not @is_playing and console.now >= console.end { console.wind_to(0) }
   @is_playing = not @is_playing

@@ -20,10 +20,7 @@ pub view Transport() {
       min="0"
       max={console.end}
       value={console.now}
-      on.input={
-        playback.pause()
-        console.wind_to(value)
-      }
+      on.input={playback.jump_to(value)}
     />
     <div class="segmented" role="group" aria-label="Pace">
       for pace in Pace.all {
