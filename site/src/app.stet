@@ -3,13 +3,22 @@ import icons { Icon }
 import widgets/toasts
 import widgets/tooltips
 import ./console
+import ./playback
 import ./views/bus_panel { BusPanel }
 import ./views/details { Details }
 import ./views/log { EventLog }
 import ./views/rescue_panel { RescuePanel }
 import ./views/road { Road }
+import ./views/setup { SetupDialog }
 import ./views/transport { Transport }
 import ./views/verdict { Verdict }
+
+var is_setting_up = false
+
+fn open_setup() {
+  playback.pause()
+  @is_setting_up = true
+}
 
 view Page() {
   <div class="page dark">
@@ -23,6 +32,9 @@ view Page() {
         <button class="ghost" disabled={not console.can_redo} on.click={console.step_forward()}>
           <Icon name={icons.redo_2}/> "Redo"
         </button>
+        <button class="ghost" on.click={open_setup()}>
+          <Icon name={icons.sliders_horizontal}/> "Set up"
+        </button>
       </div>
     </header>
     <main>
@@ -35,6 +47,7 @@ view Page() {
       </aside>
       <Details/>
     </main>
+    if @is_setting_up { <SetupDialog on.close={@is_setting_up = false}/> }
     <tooltips.Tooltips/>
     <toasts.ToastList/>
   </div>

@@ -66,6 +66,13 @@ pub fn start_over() {
   @cursor = 0
 }
 
+pub fn set_up(chosen: club.Setup) {
+  if chosen == @setup { return }
+  @history.record(snapshot())
+  if chosen.fans_per_bus != @fans_per_bus { @cursor = 0 }
+  @saved.change(it => it.set_up(chosen))
+}
+
 pub live can_undo = @history.can_undo()
 pub live can_redo = @history.can_redo()
 

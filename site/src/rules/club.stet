@@ -26,12 +26,18 @@ const surnames = """
   Mendes Moreira Nascimento Nunes Pereira Ribeiro Rocha Santos Silva Souza Teixeira
   """
 
-pub type FansPerBus = Int where 20 <= it <= seats
+pub const fewest_per_bus = 20
+pub type FansPerBus = Int where fewest_per_bus <= it <= seats
 
 // Times of day are in minutes since the midnight before the buses leave, so that they keep their
 // order.
-pub type StartTime = Int where 18 * 60 <= it <= 24 * 60
-pub type EscortTime = Int where (24 + 5) * 60 <= it <= (24 + 12) * 60
+pub const earliest_start = 18 * 60
+pub const latest_start = 24 * 60
+pub const earliest_escort = (24 + 5) * 60
+pub const latest_escort = (24 + 12) * 60
+
+pub type StartTime = Int where earliest_start <= it <= latest_start
+pub type EscortTime = Int where earliest_escort <= it <= latest_escort
 
 pub data Setup {
   start: StartTime = 21 * 60 + 40,

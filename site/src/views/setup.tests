@@ -1,0 +1,37 @@
+import test_tabs { css, open_tab }
+
+with test_tabs
+
+test "new hours keep the plan, and move the deadlines" {
+  tab = open_tab("/")
+  tab.click("Stagger the rests")
+  tab.click("Set up")
+  tab.type("First bus", "{21 * 60}")
+  tab.type("Escort", "{(24 + 6) * 60}")
+  tab.click("Apply")
+  expect tab.is_visible("12 buses will miss the 06:00 escort")
+  expect tab.texts(css(".verdict dd")) == ["0 of 444", "06:20", "7 min", "0"]
+  expect tab.texts(css("[data-cell='2-7'] strong")) == ["04:54"]
+}
+
+test "a form that's canceled, or applied untouched, changes nothing" {
+  tab = open_tab("/")
+  tab.click("Set up")
+  tab.type("Tickets", "44")
+  tab.click("Cancel")
+  tab.click("Set up")
+  tab.click("Apply")
+  expect tab.is_visible("330 of 444") and tab.is_disabled("Undo")
+}
+
+test "a new crowd starts the night over, and a sold-out caravan needs a relief bus" {
+  tab = open_tab("/")
+  tab.type("Time", "60")
+  tab.click("Break it down")
+  tab.click("Set up")
+  tab.type("Tickets", "44")
+  tab.click("Apply")
+  expect tab.count(css(".entry")) == 0 and tab.texts(css(".clock")) == ["21:40"]
+  tab.click("Break it down")
+  expect tab.texts(css(".ride")) == ["Bus 13 (relief) takes 44 at Belo Horizonte, by 22:33"]
+}
