@@ -1,51 +1,55 @@
 // The rescue that the page proposes for stranded fans, and then the pickups as they happen.
 import ../console
 import ../playback
+import ../proposal { Offer }
 import ../rules/club
 import ../rules/outcome { Outcome }
-import ../rules/rehearsal { Night }
 import ../rules/rescue { Rescue }
-import ../rules/rides
+import ../rules/rides { Ride }
 import ../rules/route
 import ../rules/trip { relief_call_out_minutes }
 import ../words
 
 pub view RescuePanel() {
-  live families = console.trip.manifest.families
-  live stranded = @families.filter(family => console.trip.needs_seats(family))
-  live fans = @stranded.sum(family => Int(family.size))
+  live coming = rides.coming(console.night, console.now)
 
-  if @fans > 0 {
+  if proposal.fans_without_seats > 0 {
     <section class="panel stack urgent" aria-label="Rescue">
-      <h2 class="trouble">"{@fans.with_noun("fan needs a seat", "fans need seats")}"</h2>
-      // A proposal is out of date a minute later, so there's none while the clock runs.
-      if playback.is_playing {
-        <button class="primary" on.click={playback.pause()}>"Pause and find seats"</button>
-      } else {
-        <Proposal/>
+      <h2 class="trouble">
+        {proposal.fans_without_seats.with_noun("fan needs a seat", "fans need seats")}
+      </h2>
+      match proposal.offer {
+        some(offer) => <Proposal offer={offer}/>
+        none => <button class="primary" on.click={playback.pause()}>"Pause and find seats"</button>
       }
     </section>
-  } else if @families.any(family => family.pickup is not none) {
+  } else if not @coming.is_empty() {
     <section class="panel stack" aria-label="Rescue">
       <h2 class="pickup">"Help is on the way"</h2>
-      <Rides night={console.night}/>
+      <Rides all={@coming}/>
     </section>
   }
 }
 
-view Proposal() {
-  var only_relief = false
-  live proposed = rescue.propose(console.trip, console.now, console.escort, @only_relief)
-  live night = console.preview(:rescue(@proposed))
-  live outcome = Outcome(@night, console.escort)
-
-  <p class="method">{method(@proposed, @only_relief)}</p>
-  <p class="result" class.safe={@outcome.fans_late == 0} class.tight={@outcome.fans_late > 0}>
-    {consequence(@outcome)}
+view Proposal(offer: Offer) {
+  <p class="method">{method(offer.rescue, proposal.only_relief)}</p>
+  <p
+    class="result"
+    class.safe={offer.outcome.fans_late == 0}
+    class.tight={offer.outcome.fans_late > 0}
+  >
+    {consequence(offer.outcome)}
   </p>
-  <button class="primary" on.click={console.make(:rescue(@proposed))}>"Send this rescue"</button>
-  <Rides night={@night}/>
-  <label><input type="checkbox" checked={edit @only_relief}/> "Use only relief buses"</label>
+  <label>
+    <input
+      type="checkbox"
+      checked={proposal.only_relief}
+      on.change={proposal.use_only_relief(checked)}
+    />
+    "Use only relief buses"
+  </label>
+  <button class="primary" on.click={proposal.accept()}>"Send this rescue"</button>
+  <Rides all={offer.rides}/>
 }
 
 fn method(proposed: Rescue, only_relief: Bool) -> Text {
@@ -67,9 +71,9 @@ fn consequence(outcome: Outcome) -> Text {
   "{late} would miss the escort, with {outcome.fans_late.with_noun("fan", "fans")}. The last bus is in at {last}."
 }
 
-view Rides(night: Night) {
+view Rides(all: List<Ride>) {
   <ul>
-    for ride in rides.coming(night, console.now) key (ride.bus, ride.point) {
+    for ride in all key (ride.bus, ride.point) {
       <li>
         <p class="ride">
           <strong>

@@ -18,6 +18,7 @@ test "the first bus's fans are shared among the buses behind that have time to s
     "Bus 8 takes 7 at km 71, by 23:12",
     "Bus 10 takes 8 at km 71, by 23:17",
   ]
+  expect tab.texts(css(".lane:has(.offered) .lane-number")) == ["3", "4", "5", "8", "10"]
 
   tab.click("Send this rescue")
   tab.click("Bus 4")
@@ -78,4 +79,24 @@ test "if a rescuer breaks down, its own fans and those it was going for all need
   tab.click("Bus 4")
   tab.click("Break it down")
   expect tab.is_visible("42 fans need seats")
+}
+
+test "a rescue that can't make the escort says so" {
+  tab = open_tab("/")
+  tab.click("Stagger the rests")
+  tab.type("Time", "540")
+  tab.click("Break it down")
+  tab.click("Use only relief buses")
+  expect tab.texts(css(".method")) == ["1 relief bus can leave Extrema in 45 min."]
+
+  // From 06:40, that's 45 minutes to come, 64 for the 80 km, and 8 to load.
+  expect tab.is_visible("Bus 13 would miss the escort, with 36 fans. The last bus is in at 08:37.")
+}
+
+test "a double click sends one rescue" {
+  tab = open_tab("/")
+  tab.click("Break it down")
+  tab.click("Use only relief buses")
+  tab.double_click("Send this rescue")
+  expect tab.count(css(".lane")) == 13 and tab.count(css(".entry")) == 2
 }

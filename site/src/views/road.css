@@ -24,6 +24,7 @@ text { fill: var(--ink); font-size: 11px; text-anchor: middle }
 .rest.in_bay { fill: var(--safe) }
 .rest.overflow { fill: #192238; stroke: var(--trouble); stroke-width: 2.5 }
 .call { fill: var(--pickup) }
+.offered { fill: none; stroke: var(--pickup); stroke-width: 2 }
 .arrival { fill: var(--safe); font-size: 11.5px; text-anchor: start }
 .arrival.late { fill: var(--trouble) }
 

@@ -1,6 +1,7 @@
 // The highway from above. Each bus has a lane to itself, so that none is hidden behind another.
 import icons { Icon }
 import ../console
+import ../proposal
 import ../rules/bus { Bus, boarding_minutes, overflow_minutes }
 import ../rules/driver { rest_minutes }
 import ../rules/forecast { Journey }
@@ -105,6 +106,10 @@ view Lane(id: Size, bus: Bus, journey: Journey) {
     }
     if not bus.is_broken {
       for point in bus.pickups { <path class="call" d="M{x_of(point)} -6l6 6-6 6-6-6z"/> }
+    }
+    for ride in proposal.offer?.rides else [] key (ride.bus, ride.point) {
+      if ride.bus != id { continue }
+      <path class="offered" d="M{x_of(bus.position())} 0H{x_of(ride.point)}l6-6 6 6-6 6-6-6"/>
     }
     <Coach id={id} bus={bus}/>
     <Arrival journey={journey}/>
