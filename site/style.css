@@ -33,6 +33,7 @@ body { font-variant-numeric: tabular-nums }
 h1, h2, h3, p { margin: 0 }
 
 .panel {
+  --background: var(--panel);
   min-width: 0;
   padding: 14px 16px;
   border: 1px solid var(--line);

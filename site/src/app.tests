@@ -42,3 +42,12 @@ test "left to themselves, all twelve buses crowd into Perdões" {
   expect tab.count(css(".bay.taken")) == 3
   expect tab.texts(css(".overflow-count")) == ["+5 overflow"]
 }
+
+test "on a phone, the page fits and the road follows the selected bus" {
+  tab = open_tab("/")
+  tab.resize(390, 800)
+  tab.type("Time", "400")
+  wait(1s)
+  expect not tab.overflows_horizontally(css("html"))
+  expect 0.0 < tab.bounding_box(css("[aria-label^='Pouso Alegre:']")).x < 390.0
+}

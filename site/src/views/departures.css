@@ -2,7 +2,7 @@
 .departures :global(th) { padding-inline: 9px; font-size: 12px; white-space: normal }
 .departures :global(td:is(:first-child, :last-child)) { padding-inline: 12px }
 
-.departure { display: grid; justify-items: start; gap: 0; width: 100%; padding: 3px 6px; border-radius: 6px; line-height: 1.25; opacity: 1 }
+.departure { display: grid; justify-content: start; justify-items: start; gap: 0; width: 100%; padding: 3px 6px; border-radius: 6px; line-height: 1.25; opacity: 1 }
 .departure:disabled { cursor: default }
 .departure:disabled strong { color: var(--faint) }
 .departure:enabled:hover { box-shadow: inset 0 0 0 1px var(--chosen) }

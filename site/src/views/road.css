@@ -1,5 +1,5 @@
 .road { overflow-x: auto }
-svg { display: block; width: 100%; min-width: 840px; max-width: none }
+svg { display: block; width: 100%; max-width: none }
 text { fill: var(--ink); font-size: 11px; text-anchor: middle }
 
 .asphalt { fill: #192238 }

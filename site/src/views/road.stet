@@ -9,6 +9,7 @@ import ../rules/route { Stop, meeting_point, origin }
 import ../words
 import ./scenery { Scenery, horizon, width }
 
+const least_pixels = 840
 const lane_height = 19
 const bay_width = 16
 
@@ -18,9 +19,23 @@ fn x_of_stop(stop: Stop) -> F64 { x_of(route.position(stop)) }
 
 pub view Road() {
   live verge = horizon + console.trip.buses.size * lane_height + 8
+  live followed = console.trip.buses.get(console.selected)?.position() else 0
 
-  <div class="road">
-    <svg viewBox="0 0 {width} {@verge + 44}" role="group" aria-label="The road">
+  // On a phone the road scrolls sideways, and this keeps the selected bus in view.
+  task follow_bus {
+    restart on @followed
+
+    middle = x_of(@followed).to_int_clamped(0, width) * least_pixels / width
+    Window.scroll("road", max(0, middle - Window.size().0 / 2), 0)
+  }
+
+  <div id="road" class="road">
+    <svg
+      viewBox="0 0 {width} {@verge + 44}"
+      style.min-width="{least_pixels}px"
+      role="group"
+      aria-label="The road"
+    >
       <Scenery time={console.setup.start + console.now}/>
       <rect class="asphalt" y={horizon} width={width} height={@verge - horizon}/>
       for stop in origin..=meeting_point { <Roadside stop={stop} verge={@verge}/> }

@@ -53,7 +53,7 @@ pub view Seats(bus: Size) {
     <figcaption>
       "{@aboard} aboard"
       if @kept > 0 { ", " <span class="pickup">"{@kept} to pick up"</span> }
-      ", {@spare} spare"
+      if console.trip.is_under_way(bus) { ", {@spare} spare" }
     </figcaption>
   </figure>
 }

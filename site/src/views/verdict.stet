@@ -58,7 +58,7 @@ fn advice(outcome: Outcome, is_over: Bool) -> Text {
   if is_over { return "Wind the clock back to try the night another way." }
   if outcome.fans_late == 0 { return "Play the night, then pick a bus and break it down." }
   if outcome.overflows > 0 {
-    return "A rest takes an hour, and not half, when its stop has no bay free."
+    return "When a stop has no bay free, a half-hour rest takes an hour."
   }
 
   "Drivers' rests can't be cut. Try an earlier start or a later escort."
@@ -67,5 +67,13 @@ fn advice(outcome: Outcome, is_over: Bool) -> Text {
 fn stagger_rests() {
   orders = stagger.suggest(console.trip.buses, console.now, console.escort)
   if orders.is_empty() { return toasts.show("No better plan was found from here.") }
+
+  overflows = copy console.outcome.overflows
+  is_reordered = orders.any(order => order.leaves_in != console.trip.buses[order.bus].leaves_in)
   console.make(:stagger(orders))
+  order_note = if is_reordered { " The slowest buses now leave first." } else { "" }
+  toasts.show(
+    "Overflows: {overflows} before, {console.outcome.overflows} now.{order_note}",
+    kind: :success,
+  )
 }

@@ -18,6 +18,7 @@ test "with no plan, three buses are late" {
 test "staggering brings the caravan in together, and every driver still rests twice" {
   tab = open_tab("/")
   tab.click("Stagger the rests")
+  expect tab.is_visible("Overflows: 13 before, 0 now. The slowest buses now leave first.")
   expect tab.is_visible("Everyone will make the 08:00 escort")
   expect tab.texts(css(".verdict dd")) == ["444 of 444", "07:00", "7 min", "0"]
   for bus in 1..=12 {
