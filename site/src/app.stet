@@ -3,6 +3,7 @@ import icons { Icon }
 import widgets/toasts
 import widgets/tooltips
 import ./console
+import ./keys { KeyHelp }
 import ./playback
 import ./views/bus_panel { BusPanel }
 import ./views/details { Details }
@@ -21,7 +22,7 @@ fn open_setup() {
 }
 
 view Page() {
-  <div class="page dark">
+  <div class="page dark" on.keydown={keys.press(event)}>
     <header>
       <h1>"Away Match Bus Caravan"</h1>
       <p class="muted">"Belo Horizonte → São Paulo, overnight on the Fernão Dias"</p>
@@ -44,6 +45,7 @@ view Page() {
         <RescuePanel/>
         <BusPanel id={console.selected}/>
         <EventLog/>
+        <KeyHelp/>
       </aside>
       <Details/>
     </main>

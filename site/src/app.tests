@@ -51,3 +51,12 @@ test "on a phone, the page fits and the road follows the selected bus" {
   expect not tab.overflows_horizontally(css("html"))
   expect 0.0 < tab.bounding_box(css("[aria-label^='Pouso Alegre:']")).x < 390.0
 }
+
+test "the keys wind the clock and pick a bus, except in a search field" {
+  tab = open_tab("/")
+  for key in ["j", "l", "l", "j", "n"] { tab.press(key) }
+  expect tab.texts(css(".clock")) == ["21:50"] and tab.is_visible("39 aboard, 5 spare")
+  tab.click("Passengers")
+  tab.press_in(css("input[type=search]"), "l")
+  expect tab.texts(css(".clock")) == ["21:50"]
+}
