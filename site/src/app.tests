@@ -60,3 +60,15 @@ test "the keys wind the clock and pick a bus, except in a search field" {
   tab.press_in(css("input[type=search]"), "l")
   expect tab.texts(css(".clock")) == ["21:50"]
 }
+
+test "a saved rehearsal that can't be read gives way to a fresh one" {
+  tab = open_tab("/")
+  tab.store(:local, "rehearsal", each("nonsense", `{"setup":{"fans_per_bus":99}}`))
+  tab.reload()
+  expect tab.is_visible("330 of 444")
+}
+
+test "the page survives being used at random" {
+  set_time_limit(120s)
+  open_tab("/").run_random_steps(60)
+}

@@ -56,6 +56,22 @@ fn expect_no_leaps(before: Trip, after: Trip) {
   }
 }
 
+// This goes only by where the bus is seen, and not by its driver's clock.
+fn expect_rests_taken(night: Night, id: Int) {
+  seen = night.minutes.filter_map(trip => trip.buses.get(id)?.position())
+  var moving = 0, standing = 0
+  for minute in 1..seen.size {
+    if seen[minute] == seen[minute - 1] {
+      standing += 1
+    } else {
+      (moving, standing) = (moving + 1, 0)
+    }
+
+    if standing >= 30 { moving = 0 }
+    expect moving <= 240
+  }
+}
+
 test "whatever has gone wrong, a rescue gets every fan to the meeting point" (
   fans_per_bus: club.FansPerBus,
   moves: [Move; 10],
@@ -67,6 +83,7 @@ test "whatever has gone wrong, a rescue gets every fan to the meeting point" (
   ending = night.at(night.last_minute())
   var delivered = 0
   for id, bus in ending.buses {
+    expect_rests_taken(night, id)
     if bus.activity() == :arrived { delivered += ending.manifest.aboard(id) }
   }
 

@@ -47,6 +47,7 @@ test "the last bus has nobody behind it, so a relief bus is hired" {
 }
 
 test "a rescue ends as its proposal said" {
+  set_time_limit(120s)
   tab = open_tab("/")
   tab.click("Stagger the rests")
   tab.type("Time", "60")
