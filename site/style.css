@@ -18,7 +18,7 @@
 }
 
 /* The look's grays give way to the blues of the night. */
-:root, .dark {
+:root:has(.dark), .dark {
   --background: var(--night);
   --card: var(--panel);
   --popover: #18233d;
