@@ -31,6 +31,9 @@ test "a bus is drawn as far along as it has driven" {
   // road is drawn from 70, at 1.65 to the kilometer.
   tab.type("Time", "130")
   expect tab.attribute(css("[aria-label='Bus 7'] .coach"), "style") == "translate: 284.5px;"
+
+  // Extrema, km 480.
+  expect tab.attribute(css("[aria-label='Bus 1'] .rest.overflow"), "cx") == "862"
 }
 
 test "left to themselves, all twelve buses crowd into Perdões" {

@@ -12,6 +12,7 @@ test "the panel follows the chosen bus through its first rest" {
   tab.type("Time", "211")
   expect tab.is_visible("Resting at Perdões, 1 min to go")
   expect tab.is_visible("Driven since a rest: 2 h 59 of 4 h 00")
+  expect tab.attribute(css(".gauge div"), "style") == "width: 74%;"
   tab.type("Time", "212")
   expect tab.is_visible("Leaving Perdões")
     and tab.is_visible("Driven since a rest: 0 min of 4 h 00")

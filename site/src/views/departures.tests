@@ -22,6 +22,12 @@ test "a departure is flagged once it's after the latest safe one" {
   // Bus 12 leaves Extrema on the very minute, and Bus 7 a minute after.
   expect tab.count(css("[data-cell='12-7'] .tight")) == 0
   expect tab.count(css("[data-cell='7-7'] .tight")) == 1
+  arrivals = tab.texts(css("td:last-child"))
+  expect arrivals[11] == "08:00" and arrivals[6] == "08:01"
+
+  // Bus 12 is only safe once it has had a bay at Perdões.
+  tab.click("Bus 12")
+  expect tab.texts(css(".leave-by.unsafe")) == ["21:43", "23:07", "00:00"]
 }
 
 test "a required rest can't be dropped" {

@@ -101,3 +101,13 @@ test "a double click sends one rescue" {
   tab.double_click("Send this rescue")
   expect tab.count(css(".lane")) == 13 and tab.count(css(".entry")) == 2
 }
+
+test "a proposal names each of the broken bus's families under one bus, and nobody else" {
+  tab = open_tab("/")
+  tab.click("Break it down")
+  lists = tab.texts(css(".families"))
+  for booking in club.bookings(37) {
+    expect lists.count(list => list.contains(booking.name()))
+      == if booking.bus == 0 { 1 } else { 0 }
+  }
+}
