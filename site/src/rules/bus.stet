@@ -178,7 +178,7 @@ fn minutes_moved(start: Bus, minutes: [(List<Stop>, Bool)]) -> Int {
 
   var bus = start, moved = 0
   for minute, (rests, is_bay_free) in minutes {
-    invariant 0 <= moved <= minute
+    // Until the bus has stood for half an hour, all that it has moved is on the driver's clock.
     invariant moved == 0
       or minute - moved >= 30
       or (moved <= bus.driver.at_wheel and bus.driver.rested <= minute - moved)

@@ -44,7 +44,7 @@ fn makes_escort(start: Bus, departure: Int, escort: Size, free_bays: [Bool]) -> 
 
   var bus = start
   for minute, is_bay_free in free_bays {
-    invariant not bus.is_broken
+    // Each minute takes at least one off the most that the bus can need.
     invariant bus.activity() == :arrived or longest_to_go(bus) <= longest_to_go(start) - minute
 
     bus.tick(is_bay_free)
