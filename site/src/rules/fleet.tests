@@ -26,3 +26,13 @@ test "no stop has more buses in bays than it has bays" (departures: List<u8>) {
     }
   }
 }
+
+test "a bus that breaks down while resting gives up its bay" {
+  departures: List<Size> = [0, 0, 0, 0, 10]
+  var buses = departures.map(leaves_in => Bus(60, leaves_in))
+  for _ in 0..220 { tick(edit buses) }
+  for id in [0, 3] { buses[id].break_down() }
+  for _ in 0..5 { tick(edit buses) }
+  expect buses.map(bus => bus.is_in_bay_at(3)) == [false, true, true, false, true]
+  expect not buses.any(bus => bus.is_overflowing_at(3))
+}

@@ -1,6 +1,6 @@
 // The whole caravan at one minute: its buses, and who is on them.
 import ./bus { Bus }
-import ./fleet { Pickup }
+import ./fleet { Pickup, fits_the_bays }
 import ./manifest { Family, FamilySize, Manifest, has_same_people }
 import ./route { Stop }
 
@@ -14,8 +14,14 @@ pub type Trip { pub readonly buses: List<Bus>, pub readonly manifest: Manifest =
     (if family.place is :on_bus(bus) { bus < @buses.size })
       and (if family.pickup is some(bus) { bus < @buses.size })
   }
+  // No stop has more buses in its bays than it has bays.
+  claim fits_the_bays(@buses)
 
-pub fn Trip.new(take buses: List<Bus>) -> Trip { Trip { buses } }
+pub fn Trip.new(take buses: List<Bus>) -> Trip {
+  require buses.all(bus => bus.rest_left == 0)
+
+  Trip { buses }
+}
 
 pub fn Trip.book(edit self, size: FamilySize, bus: Size) -> Bool {
   bus < @buses.size and @manifest.book(size, bus)
