@@ -28,6 +28,8 @@ pub type Bus {
   claim @along == 0 or 0 < @along < leg_minutes(@stop, @speed)
   claim @along <= @driver.at_wheel
   claim 0 <= @boarding_for < boarding_minutes and (@boarding_for == 0 or @pickups.size > 0)
+  // It's never a full minute's drive past fans who are waiting for it.
+  claim every point in @pickups { route.position(@stop) + @along * @speed < point + @speed }
   // A rest is taken at a stop, and is never shorter than the rule asks.
   claim if @rest_left > 0 { @along == 0 and @driver.rested + @rest_left >= rest_minutes }
   // A driver who isn't resting has the hours to reach the next stop.
@@ -82,6 +84,24 @@ pub fn rests_at(stop: Stop, at_wheel: Int, speed: Speed, chosen: [Stop]) -> Bool
   chosen.has(stop) or at_wheel > max_wheel_minutes - leg_minutes(stop, speed)
 }
 
+// Whether a bus has reached a point, and is less than a minute's drive past it.
+pub spec fn Bus.is_beside(self, point: Int) -> Bool { point <= @position() < point + @speed }
+
+// A pickup only comes off a bus's list by being made, which is done standing beside the fans.
+spec fn keeps_its_pickups(before: Bus, after: Bus, made: Int?) -> Bool {
+  (if made is some(point) { after.is_beside(point) })
+    and every point in before.pickups { after.pickups.has(point) or made == point }
+}
+
+// What one minute may do to a bus. The claims about a whole night are built from this.
+pub spec fn is_one_minute(before: Bus, after: Bus) -> Bool {
+  opaque
+  after.speed == before.speed
+    and after.is_broken == before.is_broken
+    and (before.is_under_way() or after == before)
+    and before.position() <= after.position() <= before.position() + before.speed
+}
+
 // Lets a minute pass. `is_bay_free` is about the next stop. If the bus has just finished taking
 // fans aboard, this returns the point where they were waiting.
 pub fn Bus.tick(edit self, is_bay_free: Bool) -> ignorable Int? {
@@ -92,6 +112,8 @@ pub fn Bus.tick(edit self, is_bay_free: Bool) -> ignorable Int? {
 
   claim if @driver.at_wheel < old @driver.at_wheel { @driver.rested >= rest_minutes }
   claim @driver.rested <= old @driver.rested + 1
+  claim is_one_minute(old self, self)
+  claim keeps_its_pickups(old self, self, result)
 
   match @activity() {
     :waiting => @leaves_in -= 1
@@ -106,7 +128,7 @@ pub fn Bus.tick(edit self, is_bay_free: Bool) -> ignorable Int? {
 }
 
 fn Bus.drive_a_minute(edit self, is_bay_free: Bool) {
-  proved require @rest_left == 0 and @stop < meeting_point
+  proved require @activity() == :driving
 
   @driver.drive_a_minute()
   @along += 1
@@ -159,7 +181,9 @@ pub fn Bus.hold(edit self, minutes: Size) {
 }
 
 pub fn Bus.add_pickup(edit self, point: Int) {
+  require @position() <= point
   claim identical(self, Bus { ..old self, pickups: @pickups }) and @pickups.has(point)
+  claim every earlier in old @pickups { @pickups.has(earlier) }
 
   if not @pickups.has(point) { @pickups.push(point) }
 }
