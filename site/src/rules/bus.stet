@@ -160,7 +160,15 @@ fn Bus.board_a_minute(edit self) -> Int? {
   @pickups.remove(pickup)
 }
 
-// These are all the orders that a bus takes. None of them moves it or touches its driver's hours.
+// No order moves a bus, mends it, cuts its rest short or touches its driver's hours.
+pub spec fn is_only_ordered(before: Bus, after: Bus) -> Bool {
+  (after.speed, after.stop, after.along) == (before.speed, before.stop, before.along)
+    and (after.driver, after.rest_left, after.has_bay)
+      == (before.driver, before.rest_left, before.has_bay)
+    and (after.is_broken or not before.is_broken)
+}
+
+// These are all the orders that a bus takes.
 
 pub fn Bus.choose_rests(edit self, stops: [Stop]) {
   claim identical(self, Bus { ..old self, chosen_rests: @chosen_rests })

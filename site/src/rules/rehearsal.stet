@@ -7,7 +7,7 @@ import ./manifest { has_same_people }
 import ./rescue { Rescue }
 import ./route { Stop }
 import ./stagger { Orders }
-import ./trip { Trip }
+import ./trip { Trip, moves_only_the_stranded, takes_no_time }
 
 pub const hold_minutes = 15
 
@@ -45,7 +45,7 @@ pub fn Rehearsal.set_up(edit self, setup: Setup) {
 
 // A change to a bus that isn't under way does nothing.
 pub fn apply(edit trip: Trip, change: Change) {
-  claim has_same_people(old trip.manifest, trip.manifest)
+  claim takes_no_time(old trip, trip)
 
   match change {
     :break_down(bus) if trip.is_under_way(bus) => trip.break_down(bus)
@@ -62,7 +62,19 @@ pub fn apply(edit trip: Trip, change: Change) {
   }
 }
 
+fn apply_due(edit trip: Trip, events: [Event], minute: Int) {
+  claim takes_no_time(old trip, trip)
+
+  for event in events {
+    invariant takes_no_time(old trip, trip)
+
+    if event.minute == minute { apply(edit trip, event.change) }
+  }
+}
+
 fn give(edit trip: Trip, orders: Orders) {
+  claim takes_no_time(old trip, trip)
+
   if not trip.is_under_way(orders.bus) { return }
   trip.leave_in(orders.bus, orders.leaves_in)
   trip.choose_rests(orders.bus, orders.rests)
@@ -78,15 +90,27 @@ pub fn Night.at(self, minute: Int) -> read Trip { @minutes[min(minute, @last_min
 pub fn play(start: Trip, events: [Event], escort: Size) -> Night {
   // Whatever is done, every minute of the night has all the families that set out, each one whole.
   claim every later in result.minutes { has_same_people(start.manifest, later.manifest) }
+  claim every minute in 1..result.minutes.size {
+    moves_only_the_stranded(result.minutes[minute - 1].manifest, result.minutes[minute])
+  }
+
+  // The night never ends with a family still waiting for the bus that was sent.
+  claim result.minutes.last() is some(ending)
+    and every family in ending.manifest.families { family.pickup is none }
 
   var trip = start, minutes = List<Trip>(), journeys = List<Journey>()
   last_event = events.map(event => event.minute).max() else 0
   loop {
-    minute = minutes.size
-    for event in events {
-      if event.minute == minute { apply(edit trip, event.change) }
+    invariant has_same_people(start.manifest, trip.manifest)
+    invariant every later in minutes { has_same_people(start.manifest, later.manifest) }
+    invariant every at in 1..minutes.size {
+      moves_only_the_stranded(minutes[at - 1].manifest, minutes[at])
     }
 
+    invariant if minutes.last() is some(last) { moves_only_the_stranded(last.manifest, trip) }
+
+    minute = minutes.size
+    apply_due(edit trip, events, minute)
     forecast.observe(edit journeys, trip.buses, minute, escort)
     minutes.push(trip)
     if minute >= last_event and not trip.buses.any(bus => bus.is_under_way()) {

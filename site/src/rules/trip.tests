@@ -28,6 +28,24 @@ test "a bus isn't sent if it's ahead, too full or broken, or for a family that h
   expect not trip.send_for(1, 4)
 }
 
+test "a bus that is level with the fans can be sent, and one that has just gone by can't" {
+  // After a minute, each km/h puts a bus one step further on.
+  var trip = Trip([Bus(60), Bus(60), Bus(61)])
+  expect trip.book(2, 0)
+  run(edit trip, 1)
+  trip.break_down(0)
+  expect not trip.send_for(0, 2)
+  expect trip.send_for(0, 1)
+}
+
+test "of two buses that are sent to one point, each takes only its own families" {
+  var trip = caravan([[2, 3], [], []], after_minutes: 50)
+  trip.break_down(0)
+  expect trip.send_for(0, 2) and trip.send_for(1, 1)
+  run(edit trip, 10 + 8)
+  expect places(trip) == [:on_bus(0), :on_bus(1)]
+}
+
 test "a family needs seats again if the bus that's coming for it breaks down" {
   var trip = caravan([[4], [40]], after_minutes: 50)
   trip.break_down(0)
