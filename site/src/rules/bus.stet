@@ -1,6 +1,7 @@
 // One bus, a minute at a time. A plan can tell it when to leave and where to rest, but only `tick`
 // moves it, and that takes a required rest whatever the plan says.
 import ./driver { Driver, max_wheel_minutes, rest_minutes }
+import ./hours
 import ./route { Speed, Stop, leg_minutes, meeting_point }
 
 // With no bay free, the bus parks down the road, and its fans walk back and queue.
@@ -100,18 +101,12 @@ pub spec fn is_one_minute(before: Bus, after: Bus) -> Bool {
     and after.is_broken == before.is_broken
     and (before.is_under_way() or after == before)
     and before.position() <= after.position() <= before.position() + before.speed
+    and hours.keeps_the_clock(before, after)
 }
 
 // Lets a minute pass. `is_bay_free` is about the next stop. If the bus has just finished taking
 // fans aboard, this returns the point where they were waiting.
 pub fn Bus.tick(edit self, is_bay_free: Bool) -> ignorable Int? {
-  // Every minute on the move goes on the driver's clock, and only a full rest takes any off.
-  claim if @position() != old @position() {
-    @driver.at_wheel == old @driver.at_wheel + 1 and @driver.rested == 0
-  }
-
-  claim if @driver.at_wheel < old @driver.at_wheel { @driver.rested >= rest_minutes }
-  claim @driver.rested <= old @driver.rested + 1
   claim is_one_minute(old self, self)
   claim keeps_its_pickups(old self, self, result)
 

@@ -3,6 +3,7 @@
 import json { Json }
 import ./club { Setup }
 import ./forecast { Journey }
+import ./hours { are_rests_taken, keep_their_clocks }
 import ./manifest { has_same_people }
 import ./rescue { Rescue }
 import ./route { Stop }
@@ -94,6 +95,8 @@ pub fn play(start: Trip, events: [Event], escort: Size) -> Night {
     moves_only_the_stranded(result.minutes[minute - 1].manifest, result.minutes[minute])
   }
 
+  claim are_rests_taken(result.minutes) by { hours.kept_clocks_mean_rests(result.minutes) }
+
   // The night never ends with a family still waiting for the bus that was sent.
   claim result.minutes.last() is some(ending)
     and every family in ending.manifest.families { family.pickup is none }
@@ -108,6 +111,11 @@ pub fn play(start: Trip, events: [Event], escort: Size) -> Night {
     }
 
     invariant if minutes.last() is some(last) { moves_only_the_stranded(last.manifest, trip) }
+    invariant every at in 1..minutes.size {
+      keep_their_clocks(minutes[at - 1].buses, minutes[at].buses)
+    }
+
+    invariant if minutes.last() is some(last) { keep_their_clocks(last.buses, trip.buses) }
 
     minute = minutes.size
     apply_due(edit trip, events, minute)

@@ -1,5 +1,5 @@
 // The whole caravan at one minute: its buses, and who is on them.
-import ./bus { Bus, is_only_ordered }
+import ./bus { Bus, is_one_minute, is_only_ordered }
 import ./fleet { Pickup, fits_the_bays }
 import ./manifest { Family, FamilySize, Manifest, Place, has_same_people }
 import ./route { Stop }
@@ -104,6 +104,8 @@ pub fn Trip.is_behind(self, bus: Size, point: Int) -> Bool {
 }
 
 pub fn Trip.tick(edit self) {
+  claim @buses.size == old @buses.size
+  claim every id, bus in old @buses { is_one_minute(bus, @buses[id]) }
   claim moves_only_the_stranded(old @manifest, self)
 
   // A family's wait only ends on the bus that was sent for it.
