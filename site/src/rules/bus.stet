@@ -1,5 +1,6 @@
 // One bus, a minute at a time. A plan can tell it when to leave and where to rest, but only `tick`
 // moves it, and that takes a required rest whatever the plan says.
+import ./deadline { longest_to_go }
 import ./driver { Driver, max_wheel_minutes, rest_minutes }
 import ./hours
 import ./route { Speed, Stop, leg_minutes, meeting_point }
@@ -102,6 +103,7 @@ pub spec fn is_one_minute(before: Bus, after: Bus) -> Bool {
     and (before.is_under_way() or after == before)
     and before.position() <= after.position() <= before.position() + before.speed
     and hours.keeps_the_clock(before, after)
+    and (if before.is_under_way() { longest_to_go(after) < longest_to_go(before) })
 }
 
 // Lets a minute pass. `is_bay_free` is about the next stop. If the bus has just finished taking

@@ -3,6 +3,7 @@ import ./bus { Bus }
 import ./deadline { latest_departure }
 import ./fleet
 import ./route { Stop, meeting_point }
+import ./sightings { Sightings }
 
 pub type Rest = no_rest | in_bay | overflow
 
@@ -28,9 +29,15 @@ pub fn Journey.visit(self, stop: Stop) -> Visit? {
 
 pub fn Journey.minutes_late(self, escort: Int) -> Int { max(0, (@arrival else escort) - escort) }
 
+pub spec fn Journey.is_in_by(self, minute: Int) -> Bool {
+  @arrival is some(arrival) and arrival <= minute
+}
+
 pub fn Journey.overflows(self) -> Int { @visits.count(visit => visit.rest == :overflow) }
 
 fn Journey.observe(edit self, bus: Bus, minute: Int, escort: Size) {
+  claim sightings.is_noted(old self, self, bus, minute, escort)
+
   if bus.along > 0 or @arrival is not none { return }
   if @visits.last()?.stop != bus.stop { @visits.push(Visit { stop: bus.stop, arrives: minute }) }
 
@@ -48,7 +55,22 @@ fn Journey.observe(edit self, bus: Bus, minute: Int, escort: Size) {
 
 // Adds one minute to each bus's journey. A relief bus gets a journey when it's first seen.
 pub fn observe(edit journeys: List<Journey>, buses: [Bus], minute: Int, escort: Size) {
+  proved require journeys.size <= buses.size
+  claim sightings.are_noted(old journeys, journeys, buses, minute, escort)
+
   for id, bus in buses {
+    invariant journeys.size == max(id, old journeys.size)
+    invariant every other in id..journeys.size { journeys[other] == (old journeys)[other] }
+    invariant every other in 0..id {
+      sightings.is_noted(
+        (old journeys).get(other) else Journey {},
+        journeys[other],
+        buses[other],
+        minute,
+        escort,
+      )
+    }
+
     if id == journeys.size { journeys.push(Journey {}) }
     journeys[id].observe(bus, minute, escort)
   }
@@ -56,11 +78,41 @@ pub fn observe(edit journeys: List<Journey>, buses: [Bus], minute: Int, escort: 
 
 // The rest of each journey, if nothing else happens after `now`.
 pub fn look_ahead(take buses: List<Bus>, now: Int, escort: Size) -> List<Journey> {
+  claim result.size == old buses.size
+
+  // A bus whose departure is called safe makes the escort.
+  claim every journey in result {
+    every visit in journey.visits {
+      if visit.departure is some(departure) and departure.is_safe() { journey.is_in_by(escort) }
+    }
+  }
+
   var journeys = List<Journey>(), minute = now
+  spec var seen = Sightings { start: now, minutes: [] }
   loop {
+    invariant seen.start == now
+      and seen.end() == minute
+      and journeys.size <= buses.size
+      and buses.size == old buses.size
+    invariant seen.bear_out_all(journeys, escort)
+    invariant every id in 0..buses.size { seen.and_then(buses).is_left_alone(id, now) }
+
+    spec earlier = journeys
     observe(edit journeys, buses, minute, escort)
-    if not buses.any(bus => bus.is_under_way()) { return journeys }
+    proof sightings.notes_are_borne_out(seen, earlier, journeys, buses, escort)
+    spec seen = seen.and_then(buses)
+    if not buses.any(bus => bus.is_under_way()) { break }
     fleet.tick(edit buses)
     minute += 1
   }
+
+  prove every id, journey in journeys {
+    every visit in journey.visits {
+      if visit.departure is some(departure) and departure.is_safe() { journey.is_in_by(escort) }
+    }
+  } by {
+    sightings.safe_means_on_time(seen, id, journey, escort)
+  }
+
+  journeys
 }

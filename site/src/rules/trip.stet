@@ -115,6 +115,15 @@ pub fn Trip.tick(edit self) {
   }
 
   pickups = fleet.tick(edit @buses)
+
+  // The stranded stay where they are, so the buses that are going for them have the right points.
+  prove every family in @manifest.families {
+    if is_stuck(old @buses, family.place) {
+      is_stuck(@buses, family.place)
+        and point_at(@buses, family.place) == point_at(old @buses, family.place)
+    }
+  }
+
   if not pickups.is_empty() { board(edit @manifest, @buses, pickups) }
 }
 
