@@ -1,12 +1,14 @@
 // A rehearsal is a setup and what the organizer did, and when. Nothing else is kept: every minute
 // of the night is played out from those, so she can wind back to any of them.
 import json { Json }
+import ./bus { is_one_minute }
 import ./club { Setup }
 import ./forecast { Journey }
 import ./hours { are_rests_taken, keep_their_clocks }
 import ./manifest { has_same_people }
 import ./rescue { Rescue }
 import ./route { Stop }
+import ./sightings { Sightings }
 import ./stagger { Orders }
 import ./trip { Trip, moves_only_the_stranded, takes_no_time }
 
@@ -25,6 +27,14 @@ pub type Change =
   | rescue(Rescue)
 
 pub Change is Json
+
+spec fn Change.names(self, id: Int) -> Bool {
+  match self {
+    :break_down(bus) | :hold(bus) | :add_rest(bus, _) | :drop_rest(bus, _) => bus == id
+    :stagger(all_orders) => any orders in all_orders { orders.bus == id }
+    :rescue(rescue) => any transfer in rescue.transfers { transfer.bus == id }
+  }
+}
 
 pub data Event { minute: EventMinute, change: Change }
 pub Event is Json
@@ -47,6 +57,7 @@ pub fn Rehearsal.set_up(edit self, setup: Setup) {
 // A change to a bus that isn't under way does nothing.
 pub fn apply(edit trip: Trip, change: Change) {
   claim takes_no_time(old trip, trip)
+  claim every id, bus in old trip.buses { trip.buses[id] == bus or change.names(id) }
 
   match change {
     :break_down(bus) if trip.is_under_way(bus) => trip.break_down(bus)
@@ -63,11 +74,19 @@ pub fn apply(edit trip: Trip, change: Change) {
   }
 }
 
+spec fn is_named_at(events: [Event], id: Int, minute: Int) -> Bool {
+  any event in events { event.minute == minute and event.change.names(id) }
+}
+
 fn apply_due(edit trip: Trip, events: [Event], minute: Int) {
   claim takes_no_time(old trip, trip)
+  claim every id, bus in old trip.buses { trip.buses[id] == bus or is_named_at(events, id, minute) }
 
   for event in events {
     invariant takes_no_time(old trip, trip)
+    invariant every id, bus in old trip.buses {
+      trip.buses[id] == bus or is_named_at(events, id, minute)
+    }
 
     if event.minute == minute { apply(edit trip, event.change) }
   }
@@ -91,40 +110,101 @@ pub fn Night.at(self, minute: Int) -> read Trip { @minutes[min(minute, @last_min
 pub fn play(start: Trip, events: [Event], escort: Size) -> Night {
   // Whatever is done, every minute of the night has all the families that set out, each one whole.
   claim every later in result.minutes { has_same_people(start.manifest, later.manifest) }
-  claim every minute in 1..result.minutes.size {
-    moves_only_the_stranded(result.minutes[minute - 1].manifest, result.minutes[minute])
-  }
-
+  claim result.minutes.first() is some(first) and takes_no_time(start, first)
+  claim is_played(result.minutes, events)
   claim are_rests_taken(result.minutes) by { hours.kept_clocks_mean_rests(result.minutes) }
 
   // The night never ends with a family still waiting for the bus that was sent.
   claim result.minutes.last() is some(ending)
     and every family in ending.manifest.families { family.pickup is none }
 
+  // The journeys' times are those of this night.
+  claim sightings_of(result.minutes).bear_out_all(result.journeys, escort)
+  claim every id, journey in result.journeys {
+    is_on_time_if_safe(journey, id, events, escort)
+  } by {
+    safe_departures_hold(result, events, id, escort)
+  }
+
   var trip = start, minutes = List<Trip>(), journeys = List<Journey>()
   last_event = events.map(event => event.minute).max() else 0
   loop {
     invariant has_same_people(start.manifest, trip.manifest)
     invariant every later in minutes { has_same_people(start.manifest, later.manifest) }
-    invariant every at in 1..minutes.size {
-      moves_only_the_stranded(minutes[at - 1].manifest, minutes[at])
+    invariant if minutes.first() is some(first) {
+      takes_no_time(start, first)
+    } else {
+      trip == start
     }
 
-    invariant if minutes.last() is some(last) { moves_only_the_stranded(last.manifest, trip) }
-    invariant every at in 1..minutes.size {
-      keep_their_clocks(minutes[at - 1].buses, minutes[at].buses)
-    }
-
-    invariant if minutes.last() is some(last) { keep_their_clocks(last.buses, trip.buses) }
+    invariant is_played(minutes, events)
+    invariant if minutes.last() is some(last) { follows(last, trip, [], 0) }
+    invariant journeys.size <= trip.buses.size
+    invariant sightings_of(minutes).bear_out_all(journeys, escort)
 
     minute = minutes.size
     apply_due(edit trip, events, minute)
-    forecast.observe(edit journeys, trip.buses, minute, escort)
-    minutes.push(trip)
+    record(edit minutes, edit journeys, trip, escort)
     if minute >= last_event and not trip.buses.any(bus => bus.is_under_way()) {
       return Night { minutes, journeys }
     }
 
     trip.tick()
   }
+}
+
+fn record(edit minutes: List<Trip>, edit journeys: List<Journey>, trip: Trip, escort: Size) {
+  proved require journeys.size <= trip.buses.size
+    and sightings_of(minutes).bear_out_all(journeys, escort)
+  claim journeys.size == trip.buses.size and sightings_of(minutes).bear_out_all(journeys, escort)
+  claim minutes == old minutes + [trip]
+
+  forecast.observe(edit journeys, trip.buses, minutes.size, escort)
+  proof sightings.notes_are_borne_out(
+    sightings_of(minutes),
+    old journeys,
+    journeys,
+    trip.buses,
+    escort,
+  )
+  minutes.push(trip)
+  prove sightings_of(minutes) == sightings_of(old minutes).and_then(trip.buses)
+}
+
+pub spec fn sightings_of(minutes: [Trip]) -> Sightings {
+  Sightings { start: 0, minutes: minutes.map(trip => trip.buses) }
+}
+
+// How the trip at some minute follows from the one before.
+spec fn follows(before: Trip, after: Trip, events: [Event], minute: Int) -> Bool {
+  moves_only_the_stranded(before.manifest, after)
+    and keep_their_clocks(before.buses, after.buses)
+    and every id, bus in before.buses {
+      is_one_minute(bus, after.buses[id]) or is_named_at(events, id, minute)
+    }
+}
+
+spec fn is_played(minutes: [Trip], events: [Event]) -> Bool {
+  every minute in 1..minutes.size {
+    follows(minutes[minute - 1], minutes[minute], events, minute)
+  }
+}
+
+// A bus whose departure is called safe makes the escort, unless a later event names that very bus.
+spec fn is_on_time_if_safe(journey: Journey, id: Int, events: [Event], escort: Int) -> Bool {
+  every visit in journey.visits {
+    if visit.departure is some(departure) and departure.is_safe() {
+      journey.is_in_by(escort)
+        or any event in events { event.minute > departure.minute and event.change.names(id) }
+    }
+  }
+}
+
+proof fn safe_departures_hold(night: Night, events: [Event], id: Int, escort: Int) {
+  require is_played(night.minutes, events)
+  require sightings_of(night.minutes).bear_out_all(night.journeys, escort)
+  require night.minutes.last()?.buses.get(id) is some(last) and not last.is_under_way()
+  claim is_on_time_if_safe(night.journeys[id], id, events, escort)
+
+  sightings.safe_means_on_time(sightings_of(night.minutes), id, night.journeys[id], escort)
 }
