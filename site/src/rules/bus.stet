@@ -103,6 +103,7 @@ pub spec fn is_one_minute(before: Bus, after: Bus) -> Bool {
     and (before.is_under_way() or after == before)
     and before.position() <= after.position() <= before.position() + before.speed
     and hours.keeps_the_clock(before, after)
+    and hours.least_to_go(after) >= hours.least_to_go(before) - 1
     and (if before.is_under_way() { longest_to_go(after) < longest_to_go(before) })
 }
 

@@ -2,6 +2,7 @@
 import ./bus { Bus }
 import ./deadline { latest_departure }
 import ./fleet
+import ./hours { least_to_go }
 import ./route { Stop, meeting_point }
 import ./sightings { Sightings }
 
@@ -80,6 +81,9 @@ pub fn observe(edit journeys: List<Journey>, buses: [Bus], minute: Int, escort: 
 pub fn look_ahead(take buses: List<Bus>, now: Int, escort: Size) -> List<Journey> {
   claim result.size == old buses.size
 
+  // Both searches time their plans here, so neither can gain by leaving out a rest.
+  claim every id, bus in old buses { not result[id].is_in_by(now + least_to_go(bus) - 1) }
+
   // A bus whose departure is called safe makes the escort.
   claim every journey in result {
     every visit in journey.visits {
@@ -94,6 +98,7 @@ pub fn look_ahead(take buses: List<Bus>, now: Int, escort: Size) -> List<Journey
       and seen.end() == minute
       and journeys.size <= buses.size
       and buses.size == old buses.size
+    invariant seen.and_then(buses).minutes[0] == old buses
     invariant seen.bear_out_all(journeys, escort)
     invariant every id in 0..buses.size { seen.and_then(buses).is_left_alone(id, now) }
 
@@ -104,6 +109,10 @@ pub fn look_ahead(take buses: List<Bus>, now: Int, escort: Size) -> List<Journey
     if not buses.any(bus => bus.is_under_way()) { break }
     fleet.tick(edit buses)
     minute += 1
+  }
+
+  prove every id, bus in old buses { not journeys[id].is_in_by(now + least_to_go(bus) - 1) } by {
+    sightings.no_arrival_is_too_soon(seen, id, bus, journeys[id], escort)
   }
 
   prove every id, journey in journeys {

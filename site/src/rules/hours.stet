@@ -2,6 +2,7 @@
 // without trusting the driver's clock. Its limits are written out, so that they don't come from the
 // code that they judge.
 import ./bus { Bus }
+import ./route { Speed, Stop, leg_minutes, meeting_point }
 import ./trip { Trip }
 
 // Every minute on the move goes on the driver's clock, and only a full rest takes any off.
@@ -70,4 +71,19 @@ proof fn tally_is_on_the_clock(minutes: [Trip], id: Int, now: Int) {
   claim 0 <= seen.moving <= driver.at_wheel and (seen.moving == 0 or driver.rested <= seen.standing)
 
   if now > 0 and id < minutes[now - 1].buses.size { tally_is_on_the_clock(minutes, id, now - 1) }
+}
+
+// The fewest minutes in which a bus could lawfully finish, even if it could stop anywhere: its
+// driving, and half an hour each time that the driver would go over four hours.
+pub spec fn least_to_go(bus: Bus) -> Int {
+  driving = driving_from(bus.stop, bus.speed) - bus.along
+  rests = max(0, bus.driver.at_wheel + driving - 1) / 240
+  rest_so_far = if rests > 0 and bus.driver.at_wheel > 0 { bus.driver.rested } else { 0 }
+  driving + 30 * rests - rest_so_far
+}
+
+spec fn driving_from(stop: Stop, speed: Speed) -> Int {
+  decreases meeting_point - stop
+
+  if stop == meeting_point { 0 } else { leg_minutes(stop, speed) + driving_from(stop + 1, speed) }
 }

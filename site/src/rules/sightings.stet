@@ -2,6 +2,7 @@
 import ./bus { Bus, is_one_minute }
 import ./deadline { longest_to_go }
 import ./forecast { Departure, Journey }
+import ./hours { least_to_go }
 
 // All the buses at each minute, from `start` on.
 pub spec data Sightings { start: Int, minutes: List<List<Bus>> }
@@ -73,12 +74,12 @@ pub proof fn safe_means_on_time(seen: Sightings, id: Int, journey: Journey, esco
       journey.is_in_by(escort)
     }
   } by {
-    gains_a_minute_a_minute(seen, id, visit.departure?.minute else 0, min(escort, seen.end() - 1))
+    gains_at_least_a_minute(seen, id, visit.departure?.minute else 0, min(escort, seen.end() - 1))
     prove seen.has_arrived(id, min(escort, seen.end() - 1))
   }
 }
 
-proof fn gains_a_minute_a_minute(seen: Sightings, id: Int, since: Int, now: Int) {
+proof fn gains_at_least_a_minute(seen: Sightings, id: Int, since: Int, now: Int) {
   require seen.is_left_alone(id, since) and since <= now < seen.end()
   decreases now - since
   claim if seen.of(id, since) is some(first) and not first.is_broken {
@@ -87,7 +88,31 @@ proof fn gains_a_minute_a_minute(seen: Sightings, id: Int, since: Int, now: Int)
       and (bus.activity() == :arrived or longest_to_go(bus) <= longest_to_go(first) - (now - since))
   }
 
-  if now > since { gains_a_minute_a_minute(seen, id, since, now - 1) }
+  if now > since { gains_at_least_a_minute(seen, id, since, now - 1) }
+}
+
+pub proof fn no_arrival_is_too_soon(
+  seen: Sightings,
+  id: Int,
+  first: Bus,
+  journey: Journey,
+  escort: Int,
+) {
+  require seen.bear_out(id, journey, escort)
+  require seen.of(id, seen.start) == first and seen.is_left_alone(id, seen.start)
+  claim not journey.is_in_by(seen.start + least_to_go(first) - 1)
+
+  if journey.arrival is some(arrival) { gains_no_more_than_a_minute(seen, id, first, arrival) }
+}
+
+proof fn gains_no_more_than_a_minute(seen: Sightings, id: Int, first: Bus, now: Int) {
+  require seen.of(id, seen.start) == first and seen.is_left_alone(id, seen.start)
+  require seen.start <= now < seen.end()
+  decreases now - seen.start
+  claim seen.of(id, now) is some(bus)
+    and least_to_go(bus) >= least_to_go(first) - (now - seen.start)
+
+  if now > seen.start { gains_no_more_than_a_minute(seen, id, first, now - 1) }
 }
 
 // What one more sighting does to a journey.
