@@ -1,5 +1,7 @@
 // How a night ends, in the few figures that an organizer asks for.
+import ./manifest { Family }
 import ./rehearsal { Night }
+import ./trip { is_stuck }
 
 pub data Outcome {
   fans_on_time: Int = 0,
@@ -11,7 +13,34 @@ pub data Outcome {
   last_arrival: Int?,
 }
 
+// The fans on a working bus that is in by the escort.
+spec fn fans_in_by(families: [Family], night: Night, escort: Int) -> Int {
+  families.sum(family => {
+    is_in = family.place is :on_bus(bus)
+      and night.journeys.get(bus) is some(journey)
+      and journey.is_in_by(escort)
+    if is_in and not is_stuck(night.ending().buses, family.place) { Int(family.size) } else { 0 }
+  })
+}
+
+spec fn fans_stuck(families: [Family], night: Night) -> Int {
+  families.sum(family => if is_stuck(night.ending().buses, family.place) {
+    Int(family.size)
+  } else {
+    0
+  })
+}
+
+// Each fan is counted once, and under the right heading.
+spec fn Outcome.counts(self, families: [Family], night: Night, escort: Int) -> Bool {
+  @fans_on_time == fans_in_by(families, night, escort)
+    and @fans_stranded == fans_stuck(families, night)
+    and @fans_on_time + @fans_stranded + @fans_late == families.sum(family => Int(family.size))
+}
+
 pub fn Outcome.new(night: Night, escort: Int) -> Outcome {
+  claim result.counts(night.ending().manifest.families, night, escort)
+
   arrivals = night.journeys.filter_map(journey => journey.arrival)
   var outcome = Outcome {
     overflows: night.journeys.sum(journey => journey.overflows()),
@@ -20,11 +49,18 @@ pub fn Outcome.new(night: Night, escort: Int) -> Outcome {
   }
 
   for bus, journey in night.journeys {
+    invariant every other, its in night.journeys {
+      outcome.late_buses.has(other)
+        == (other < bus and its.arrival is some(arrival) and arrival > escort)
+    }
+
     if journey.minutes_late(escort) > 0 { outcome.late_buses.push(bus) }
   }
 
-  ending = night.at(night.last_minute())
-  for family in ending.manifest.families {
+  ending = night.ending()
+  for done, family in ending.manifest.families {
+    invariant outcome.counts(ending.manifest.families[..done], night, escort)
+
     if ending.is_stranded(family) {
       outcome.fans_stranded += family.size
     } else if family.place is :on_bus(bus) and outcome.late_buses.has(bus) {

@@ -101,9 +101,14 @@ fn give(edit trip: Trip, orders: Orders) {
 }
 
 // The trip at each minute, until every bus has arrived or broken down, and each bus's journey.
-pub data Night { minutes: List<Trip>, journeys: List<Journey> }
+pub type Night { pub readonly minutes: List<Trip>, pub readonly journeys: List<Journey> }
+  claim @minutes.last() is some(ending)
+    and ending.buses.size == @journeys.size
+    and every id, bus in ending.buses { bus.is_broken or @journeys[id].arrival is not none }
 
 pub fn Night.last_minute(self) -> Int { @minutes.size - 1 }
+
+pub fn Night.ending(self) -> read Trip { @minutes[@last_minute()] }
 
 pub fn Night.at(self, minute: Int) -> read Trip { @minutes[min(minute, @last_minute())] }
 
