@@ -71,6 +71,26 @@ test "a saved rehearsal that can't be read gives way to a fresh one" {
   expect tab.is_visible("330 of 444")
 }
 
+test "a saved order to wait for 190 years doesn't hang the page" {
+  tab = open_tab("/")
+  orders = `[{"bus":0,"leaves_in":100000000,"rests":[]}]`
+  tab.store(:local, "rehearsal", `{"events":[{"minute":0,"change":{"stagger":` + orders + `}}]}`)
+  tab.reload()
+  expect tab.is_visible("330 of 444") and tab.count(css(".entry")) == 0
+}
+
+test "a full night refuses another change, and still opens" {
+  set_time_limit(120s)
+  tab = open_tab("/")
+  holds = List.filled(500, `{"minute":0,"change":{"hold":0}}`).join(",")
+  tab.store(:local, "rehearsal", `{"events":[` + holds + `]}`)
+  tab.click("Hold it 15 min")
+  expect tab.is_visible("A night can have at most 500 changes and 50 relief buses.")
+  expect tab.is_disabled("Undo")
+  tab.reload()
+  expect tab.is_visible("Held up at Belo Horizonte, 125 h 00 to go")
+}
+
 test "the page survives being used at random" {
   set_time_limit(120s)
   open_tab("/").run_random_steps(60)

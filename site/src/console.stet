@@ -4,14 +4,21 @@ import extra/undo
 import widgets/toasts
 import ./rules/club
 import ./rules/outcome { Outcome }
-import ./rules/rehearsal { Change, Event, Rehearsal }
+import ./rules/rehearsal { Change, Event, Rehearsal, most_events, most_relief_buses }
 import ./words
 
 // Undo brings back the clock too, so that she sees what it has changed.
 type Snapshot { rehearsal: Rehearsal, minute: Int }
 
 var history = undo.History<Snapshot>.new()
-live saved = storage.slot("rehearsal", Rehearsal {}, on.outside_change: @history.clear())
+
+live saved = storage.slot(
+  "rehearsal",
+  Rehearsal {},
+  from_text: rehearsal.from_saved,
+  on.outside_change: @history.clear(),
+)
+
 var cursor: Int = @saved.value.events.last()?.minute else 0
 var chosen_bus: Size = 0
 
@@ -48,16 +55,26 @@ pub fn preview(change: Change) -> rehearsal.Night {
   rehearsal.play(@line_up, @events[..@past_count] + [Event { minute: @now, change }], @escort)
 }
 
-// Makes a change at the minute on the clock.
-pub fn make(change: Change) {
+// Makes a change at the minute on the clock. Returns false if the night has no room for it.
+pub fn make(change: Change) -> ignorable Bool {
   event = Event { minute: @now, change }
-  if @past_count < @events.size {
-    dropped = (@events.size - @past_count).with_noun("later event", "later events")
+  before = snapshot()
+  later_count = @events.size - @past_count
+  if not @saved.change(it => it.add(event)) {
+    toasts.show(
+      "A night can have at most {most_events} changes and {most_relief_buses} relief buses.",
+      kind: :warning,
+    )
+    return false
+  }
+
+  @history.record(before)
+  if later_count > 0 {
+    dropped = later_count.with_noun("later event", "later events")
     toasts.show("The night now goes differently, without {dropped}. Undo puts it back.")
   }
 
-  @history.record(snapshot())
-  @saved.change(it => it.add(event))
+  true
 }
 
 pub fn start_over() {

@@ -18,6 +18,11 @@ pub const hold_minutes = 15
 pub const last_event_minute = 3 * 24 * 60
 pub type EventMinute = Int where 0 <= it <= last_event_minute
 
+// These bound the rest of the work of playing a night, so that no saved text can hang the page.
+pub const most_events = 500
+pub const most_relief_buses = 50
+const longest_wait_to_leave = 24 * 60
+
 pub type Change =
   | break_down(bus: Size)
   | hold(bus: Size)
@@ -42,10 +47,38 @@ pub Event is Json
 pub data Rehearsal { setup: Setup = Setup {}, events: List<Event> = [] }
 pub Rehearsal is Json
 
-// Later events answered a night that now goes differently, so they're dropped.
-pub fn Rehearsal.add(edit self, event: Event) {
-  @events.retain(earlier => earlier.minute <= event.minute)
-  @events.push(event)
+// Saved text may have been damaged, or written by hand.
+pub fn from_saved(text: Str) -> Rehearsal? {
+  saved = try json.try_decode<Rehearsal>(text)
+  if are_playable(saved.events) { saved } else { none }
+}
+
+// The events have to be in order, since the page takes the first few to be the past.
+fn are_playable(events: [Event]) -> Bool {
+  events.size <= most_events
+    and events.is_sorted_by(event => event.minute)
+    and events.sum(event => event.change.buses_hired()) <= most_relief_buses
+    and events.all(event => event.change.has_sound_orders())
+}
+
+fn Change.buses_hired(self) -> Int {
+  if self is :rescue(rescue) { rescue.relief.size } else { 0 }
+}
+
+fn Change.has_sound_orders(self) -> Bool {
+  :stagger(all_orders) = self else return true
+  all_orders.all(
+    orders => orders.leaves_in <= longest_wait_to_leave and orders.rests.size <= route.meeting_point
+  )
+}
+
+// Later events answered a night that now goes differently, so they're dropped. This refuses an
+// event that would stop the rehearsal from being read back.
+pub fn Rehearsal.add(edit self, event: Event) -> ignorable Bool {
+  events = @events.filter(earlier => earlier.minute <= event.minute) + [event]
+  if not are_playable(events) { return false }
+  @events = events
+  true
 }
 
 // A rescue names families, so the events can't outlast a change in who is coming.

@@ -19,6 +19,29 @@ test "a saved event about a bus that doesn't exist is ignored" {
   expect play(start, [Event { minute: 0, change: :break_down(7) }], 630) == play(start, [], 630)
 }
 
+fn is_read_back(events: List<Event>) -> Bool {
+  from_saved(json.encode(Rehearsal { events })) == Rehearsal { events }
+}
+
+test "a saved rehearsal is read up to each limit, and not past it" {
+  extra = each(0, 1)
+  changes: List<Change> = each(
+    List.filled(500 + extra, Change.hold(0)),
+    [25, 25 + extra].map(count => Change.rescue(Rescue { relief: List<Stop>.filled(count, 1) })),
+    List.filled(1, Change.stagger([Orders { bus: 0, leaves_in: 1440 + extra, rests: [] }])),
+    List.filled(1, Change.stagger([
+      Orders { bus: 0, leaves_in: 0, rests: List<Stop>.filled(8 + extra, 1) },
+    ])),
+  )
+  expect is_read_back(changes.map(change => Event { minute: 0, change })) == (extra == 0)
+}
+
+test "saved events have to be in order, though they may share a minute" {
+  first = Event { minute: 50, change: :hold(0) }
+  expect is_read_back([first, first])
+  expect not is_read_back([first, Event { ..first, minute: 49 }])
+}
+
 // These are the things that the page lets an organizer do. Relief buses start at number 12.
 type AnyBus = Int where 0 <= it < 14
 type Move = wait(u8) | break_down(AnyBus) | hold(AnyBus) | add_rest(AnyBus, Stop) | stagger | rescue
@@ -43,6 +66,7 @@ fn rehearse(start: Trip, moves: [Move]) -> Night {
     events.push(Event { minute: now, change })
   }
 
+  expect is_read_back(events)
   play(start, events, 620)
 }
 

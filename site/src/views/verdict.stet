@@ -70,7 +70,7 @@ fn stagger_rests() {
 
   overflows = copy console.outcome.overflows
   is_reordered = orders.any(order => order.leaves_in != console.trip.buses[order.bus].leaves_in)
-  console.make(:stagger(orders))
+  if not console.make(:stagger(orders)) { return }
   order_note = if is_reordered { " The slowest buses now leave first." } else { "" }
   toasts.show(
     "Overflows: {overflows} before, {console.outcome.overflows} now.{order_note}",
