@@ -14,6 +14,21 @@ test "changing the past drops what came after, and keeps that minute's events" {
   expect rehearsal.events.map(event => event.minute) == [10, 20, 20]
 }
 
+test "adding or dropping one rest leaves the others" {
+  var trip = caravan([[1]])
+  for stop in [1, 4, 6] { apply(edit trip, :add_rest(0, stop)) }
+  apply(edit trip, :drop_rest(0, 4))
+  expect trip.buses[0].chosen_rests == [1, 6]
+}
+
+test "no change reaches a bus that has arrived" {
+  start = caravan([[1]], after_minutes: 620)
+  var trip = copy start
+  orders = Orders { bus: 0, leaves_in: 5, rests: [] }
+  apply(edit trip, each(Change.break_down(0), Change.hold(0), Change.stagger([orders])))
+  expect trip == start
+}
+
 test "a saved event about a bus that doesn't exist is ignored" {
   start = caravan([[1]])
   expect play(start, [Event { minute: 0, change: :break_down(7) }], 630) == play(start, [], 630)

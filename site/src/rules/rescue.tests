@@ -36,6 +36,21 @@ test "a family that fits nowhere gets a relief bus from the last town" {
   expect moves(propose(trip, 120, distant_escort, only_relief: true)) == [(0, 3), (1, 3)]
 }
 
+test "if a relief bus is coming anyway, no bus makes itself late to take a few" {
+  var trip = caravan([[5, 2], [41]], after_minutes: 120)
+  trip.break_down(0)
+
+  // Bus 1 is due at minute 10 + 560 + 60, and a pickup takes 8. Bus 2 is the relief.
+  expect moves(propose(trip, 120, 638)) == [(0, 2), (1, 1)]
+  expect moves(propose(trip, 120, 637)) == [(0, 2), (1, 2)]
+}
+
+test "of two buses with the same room, the nearer one stops" {
+  var trip = caravan([[2], [40], [40]], after_minutes: 120)
+  trip.break_down(0)
+  expect moves(propose(trip, 120, distant_escort)) == [(0, 1)]
+}
+
 test "two breakdowns don't count on the same seats" {
   var trip = caravan([[3], [3], [40]], after_minutes: 120)
   trip.break_down(0)
