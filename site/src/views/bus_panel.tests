@@ -18,6 +18,14 @@ test "the panel follows the chosen bus through its first rest" {
     and tab.is_visible("Driven since a rest: 0 min of 4 h 00")
 }
 
+test "each family has as many seats under its name as it has people" {
+  tab = open_tab("/")
+  tab.click("Bus 2")
+  for booking in club.bookings(37).filter(booking => booking.bus == 1) {
+    expect tab.count(css(".seat[data-tip='{booking.name()}']")) == booking.members.size
+  }
+}
+
 test "holds add up" {
   tab = open_tab("/")
   tab.type("Time", "60")

@@ -16,6 +16,21 @@ test "the latest safe departures count back from the escort, with an hour for ea
   ]
 }
 
+test "each column is headed by its stop" {
+  expect open_tab("/").texts(css("th")) == [
+    "Bus", "Belo Horizonte", "Itaguara", "Oliveira", "Perdões", "Três Corações", "São Gonçalo",
+    "Pouso Alegre", "Extrema", "Arrives",
+  ]
+}
+
+test "the table and the road have every arrival, and only the late ones are marked" {
+  tab = open_tab("/")
+  arrivals = "07:07 06:28 06:35 07:04 07:11 08:06 08:01 07:48 08:01 07:48 07:43 08:00"
+  expect tab.texts(css("td:last-child")).join(" ") == arrivals
+  expect tab.texts(css(".arrival")).map(text => "{text.first_bytes(5)}").join(" ") == arrivals
+  expect tab.texts(css("td:last-child .trouble")) == ["08:06", "08:01", "08:01"]
+}
+
 test "a departure is flagged once it's after the latest safe one" {
   tab = open_tab("/")
 

@@ -7,6 +7,7 @@ test "the first bus's fans are shared among the buses behind that have time to s
   tab.type("Time", "60")
   tab.click("Break it down")
   expect tab.is_visible("36 fans need seats")
+  expect tab.texts(css(".method")) == ["The buses behind have room for every family, whole."]
 
   // Buses 7 and 12 have nine seats each, but no time. The next emptiest have 38 between them, and
   // the smallest gaps are filled first. Bus 4 leaves at 21:49, takes 59 minutes to get there, and 8
@@ -37,6 +38,9 @@ test "the last bus has nobody behind it, so a relief bus is hired" {
 
   // It leaves in 45 minutes, takes 14 over the 17 km, and 8 to load.
   expect tab.texts(css(".ride")) == ["Bus 13 (relief) takes 35 at km 17, by 23:35"]
+  expect tab.texts(css(".method")) == [
+    "No room was found behind for every family. 1 relief bus can leave Belo Horizonte in 45 min.",
+  ]
   tab.click("Send this rescue")
   tab.click("Bus 13")
   expect tab.is_visible("0 aboard, 35 to pick up, 9 spare")
@@ -109,5 +113,29 @@ test "a proposal names each of the broken bus's families under one bus, and nobo
   for booking in club.bookings(37) {
     expect lists.count(list => list.contains(booking.name()))
       == if booking.bus == 0 { 1 } else { 0 }
+    if booking.bus == 0 and booking.members.size > 1 {
+      expect lists.any(list => list.contains("{booking.name()} ({booking.members.size})"))
+    }
   }
+}
+
+test "a proposal takes no account of what she did later in the night" {
+  tab = open_tab("/")
+  tab.click("Break it down")
+  promised = tab.texts(css(".result"))
+  tab.type("Time", "60")
+  tab.click("Bus 6")
+  for _ in 0..4 { tab.click("Hold it 15 min") }
+  tab.type("Time", "0")
+  expect promised.size == 1 and tab.texts(css(".result")) == promised
+}
+
+test "asking for only relief buses lasts for one rescue" {
+  tab = open_tab("/")
+  tab.click("Break it down")
+  tab.click("Use only relief buses")
+  tab.click("Send this rescue")
+  tab.click("Bus 2")
+  tab.click("Break it down")
+  expect not tab.is_checked("Use only relief buses")
 }

@@ -16,3 +16,22 @@ test "the chart has each rest at its stop, its hour and its row" with test_tabs 
   tab.click("Stagger the rests")
   expect (tab.count(css(".block")), tab.count(css(".block.overflow"))) == (24, 0)
 }
+
+test "a bay's row is used again once it's free" with test_tabs {
+  tab = open_tab("/")
+  tab.click("Rest stops")
+  for row, label in ["Bus 10, 01:16 to 01:46", "Bus 11, 01:16 to 01:46", "Bus 12, 01:23 to 01:53"] {
+    expect tab.attribute(css("[aria-label='{label}'] rect"), "y") == "{14 * row}"
+  }
+}
+
+test "the chart marks the whole hours, and the minute on the clock" with test_tabs {
+  tab = open_tab("/")
+  tab.click("Rest stops")
+  expect tab.texts(css(".hour")).join(" ")
+    == "22:00 23:00 00:00 01:00 02:00 03:00 04:00 05:00 06:00 07:00 08:00"
+
+  // This is halfway through the night, which is drawn from 110 to 980.
+  tab.type("Time", "313")
+  expect tab.attribute(css("[aria-label='Rests at Itaguara'] .now"), "d") == "M545 0V66"
+}

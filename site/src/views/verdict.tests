@@ -13,6 +13,8 @@ test "with no plan, three buses are late" {
   expect tab.texts(css(".verdict dd")) == unplanned
   expect tab.texts(css(".arrival.late")) == ["08:06 · 6 late", "08:01 · 1 late", "08:01 · 1 late"]
   expect tab.count(css(".rest.overflow")) == 13
+  tab.type("Time", "626")
+  expect tab.is_visible("3 buses missed the 08:00 escort")
 }
 
 test "staggering brings the caravan in together, and every driver still rests twice" {
