@@ -187,7 +187,7 @@ pub fn Bus.hold(edit self, minutes: Size) {
 }
 
 pub fn Bus.add_pickup(edit self, point: Int) {
-  require @position() <= point
+  proved require @position() <= point
   claim identical(self, Bus { ..old self, pickups: @pickups }) and @pickups.has(point)
   claim every earlier in old @pickups { @pickups.has(earlier) }
 

@@ -64,7 +64,7 @@ pub spec fn takes_no_time(before: Trip, after: Trip) -> Bool {
 }
 
 pub fn Trip.new(take buses: List<Bus>) -> Trip {
-  require buses.all(bus => bus.rest_left == 0)
+  proved require every bus in buses { bus.rest_left == 0 }
 
   Trip { buses }
 }
