@@ -17,12 +17,17 @@ test "the chart has each rest at its stop, its hour and its row" with test_tabs 
   expect (tab.count(css(".block")), tab.count(css(".block.overflow"))) == (24, 0)
 }
 
-test "a bay's row is used again once it's free" with test_tabs {
+test "a bay's row is used again once it's free, and not before" with test_tabs {
   tab = open_tab("/")
   tab.click("Rest stops")
   for row, label in ["Bus 10, 01:16 to 01:46", "Bus 11, 01:16 to 01:46", "Bus 12, 01:23 to 01:53"] {
     expect tab.attribute(css("[aria-label='{label}'] rect"), "y") == "{14 * row}"
   }
+
+  // Bus 12 now comes in just 8 minutes before the other two leave.
+  tab.click("Bus 12")
+  tab.click("Hold it 15 min")
+  expect tab.attribute(css("[aria-label='Bus 12, 01:38 to 02:08'] rect"), "y") == "28"
 }
 
 test "the chart marks the whole hours, and the minute on the clock" with test_tabs {
