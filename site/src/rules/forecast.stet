@@ -62,15 +62,6 @@ pub fn observe(edit journeys: List<Journey>, buses: [Bus], minute: Int, escort: 
   for id, bus in buses {
     invariant journeys.size == max(id, old journeys.size)
     invariant every other in id..journeys.size { journeys[other] == (old journeys)[other] }
-    invariant every other in 0..id {
-      sightings.is_noted(
-        (old journeys).get(other) else Journey {},
-        journeys[other],
-        buses[other],
-        minute,
-        escort,
-      )
-    }
 
     if id == journeys.size { journeys.push(Journey {}) }
     journeys[id].observe(bus, minute, escort)
@@ -99,8 +90,10 @@ pub fn look_ahead(take buses: List<Bus>, now: Int, escort: Size) -> List<Journey
       and journeys.size <= buses.size
       and buses.size == old buses.size
     invariant seen.and_then(buses).minutes[0] == old buses
-    invariant seen.bear_out_all(journeys, escort)
     invariant every id in 0..buses.size { seen.and_then(buses).is_left_alone(id, now) }
+
+    // The journeys so far are true to where the buses have been.
+    invariant seen.bear_out_all(journeys, escort)
 
     spec earlier = journeys
     observe(edit journeys, buses, minute, escort)

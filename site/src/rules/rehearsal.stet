@@ -206,7 +206,6 @@ fn record(edit minutes: List<Trip>, edit journeys: List<Journey>, trip: Trip, es
     escort,
   )
   minutes.push(trip)
-  prove sightings_of(minutes) == sightings_of(old minutes).and_then(trip.buses)
 }
 
 pub spec fn sightings_of(minutes: [Trip]) -> Sightings {

@@ -158,26 +158,4 @@ pub proof fn notes_are_borne_out(
   require seen.bear_out_all(before, escort) and before.size <= buses.size
   require are_noted(before, after, buses, seen.end(), escort)
   claim seen.and_then(buses).bear_out_all(after, escort)
-
-  prove every id, journey in after { seen.and_then(buses).bear_out(id, journey, escort) } by {
-    note_is_borne_out(seen, id, before.get(id) else Journey {}, journey, buses, escort)
-  }
-}
-
-proof fn note_is_borne_out(
-  seen: Sightings,
-  id: Int,
-  before: Journey,
-  after: Journey,
-  buses: List<Bus>,
-  escort: Int,
-) {
-  require seen.bear_out(id, before, escort) and 0 <= id < buses.size
-  require is_noted(before, after, buses[id], seen.end(), escort)
-  claim seen.and_then(buses).bear_out(id, after, escort)
-
-  prove seen.and_then(buses).of(id, seen.end()) == buses[id]
-  prove every minute in seen.start..seen.end() {
-    seen.and_then(buses).of(id, minute) == seen.of(id, minute)
-  }
 }
