@@ -18,16 +18,26 @@ written in Stet, whose pages are experimental.
 
 ## The rules
 
+The proofs cover every minute of any rehearsal, as `play` works it out for the page.
+
 | Rule | Proved | Only tested |
 |-|-|-|
-| Every passenger is on one bus or at one known stop. | A family has exactly one place, which is a stop or a bus that exists. Every minute of any rehearsal has all the families that set out. | That a family only moves to a bus or a stop beside it, and that a rescue gets everyone to the meeting point. |
-| No bus is overfilled. | No bus has more than 44 people, counting those that it has promised to pick up. | |
+| Every passenger is on one bus or at one known stop. | A family has exactly one place, which is a stop or a bus that exists. Every minute has all the families that set out. | That every ticket sold becomes a passenger. |
+| Only the stranded move. | A family only leaves a stop or a broken bus, for a place that's no further back and under 1½ km on. A bus can be sent for a stranded family with no ride just when it's under way, has the seats and hasn't gone by. The night never ends with a family still waiting for a bus that was sent. | That a proposed rescue has a seat for everyone, and gets them to the meeting point. |
+| No bus is overfilled. | No bus has more people than seats, counting those that it has promised to pick up. | That there are 44 seats. |
 | A transfer never splits a family. | Passengers have no place apart from their family's, and no family ever changes size. | |
-| No plan skips a driver's rest. | Whatever its orders, a driver never has over 4 hours on the clock. Each minute on the move adds to it, and only 30 minutes of rest with no driving between clear it. In any 4½ hours a bus moves for 4 at most, however its rests are replanned. | That a plan's times come from running each bus exactly once a minute. |
-| The latest safe departure is safe. | A bus that leaves by then makes the escort, whichever stops are full, if it gets no new hold, pickup, rest or breakdown. | That a minute later isn't safe, and that each stop is shown its own time. |
+| No plan skips a driver's rest. | Whatever its orders, no bus moves for over 4 hours without standing still for 30 minutes on end. The searches never time a plan as quicker than its driving and its required rests. | That a hold or a pickup doesn't count as that rest, and where each rest is taken. |
+| A stop has only so many bays. | No stop has more buses in its bays than it has bays, and a bus only overflows if working buses have them all. | Which bus gets the last bay, and that an overflow takes an hour. |
+| The forecast's times are the night's. | An arrival is the first minute that the bus is in. Each stop that it leaves has a minute when it pulled out, and the latest safe departure for the bus as it was then. Each fan is counted once, and as on time just when their bus is working and in by the escort. | When a bus reaches each stop, when its rest ends, and the forecast's other figures. The times are compared with a timetable that's worked out another way. |
+| The latest safe departure is safe. | A bus that leaves by then makes the escort, whatever happens to the others, unless a later change names that bus. That holds in the searches' forecasts too. | That a minute later isn't safe, so that the time isn't needlessly early. |
 
-The sharing of bays, the choice of rests and of rescuers, and all that the page draws are only tested.
-Both searches can miss a better plan. The claims say nothing about a call that panics.
+**Where the proofs stop.** The choice of rests and of rescuers, which events the page passes to `play`,
+and all that it draws are only tested. Both searches can miss a better plan. The claims take the table
+of towns, and a bus's own account of its position and activity, as given. They say nothing about a call
+that panics or never ends.
+
+**Checked at run time.** A rehearsal is checked against the limits below each time that it's read or
+added to. The rescue search panics if the trip refuses one of its transfers.
 
 ## What the brief left open
 
@@ -35,16 +45,19 @@ Both searches can miss a better plan. The claims say nothing about a call that p
 - A bus has one driver, who rests 30 minutes for every 4 hours. Without a plan, that's at the last stop within reach. A hold or a pickup never counts as rest.
 - A rest takes 60 minutes if the stop has no bay free when the bus pulls in. A pickup takes 8.
 - "Safe" allows for every later rest overflowing. So a bus can leave later than is safe, and still be forecast on time.
-- Fans stay on a bus that breaks down on the road, and get off one that breaks down at a stop. No bus turns back.
+- Fans stay on a bus that breaks down on the road, and get off one that breaks down at a stop. A broken bus gives up its bay. No bus turns back.
 - A relief bus can always be hired from the last town, and leaves it after 45 minutes.
 - A bus that arrives in the escort's own minute is on time.
 - The forecast uses only what has happened by the minute on the clock. A change made in the past drops the events after it.
+- A night has at most 500 changes and 50 relief buses, so that it opens in seconds. The page refuses one more.
+- A saved rehearsal gives way to a fresh one if it's over those limits, has events out of order or past three days, or orders a bus to wait over a day or rest at more than 8 stops.
 
 ## The code
 
 site/src/rules/ has the rules and their claims, with no vars or views. Start with bus.stet,
-manifest.stet and rehearsal.stet. The state is in console.stet, playback.stet and proposal.stet, and
-site/src/views/ draws it.
+manifest.stet and rehearsal.stet. hours.stet and sightings.stet are only for proofs, and carry what one
+minute does to a bus (`is_one_minute`) over a whole night. The state is in console.stet, playback.stet
+and proposal.stet, and site/src/views/ draws it.
 
 It uses Stet's look, icons, data_table, undo, dialog, toasts, tabs, tooltips and shortcuts. It leaves
 out extra/zoomable, since the road fits a desktop and only has to scroll sideways on a phone,
