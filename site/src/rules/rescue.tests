@@ -28,6 +28,16 @@ test "a bus that a pickup would make late is passed over" {
   expect moves(propose(trip, 120, 647)) == [(0, 1)]
 }
 
+test "a bus is passed over if its pickup would cost another bus a bay, and the escort" {
+  var trip = caravan([[2], [10], [40], [41], [42]], after_minutes: 120)
+  trip.break_down(0)
+
+  // Buses 1 to 3 have the bays of Perdões, and Bus 1 leaves just as Bus 4 pulls in. After a pickup
+  // it would still be there, so Bus 4 would overflow, and be in at minute 40 + 560 + 90.
+  expect moves(propose(trip, 120, 690)) == [(0, 1)]
+  expect moves(propose(trip, 120, 689)) == [(0, 2)]
+}
+
 test "a family that fits nowhere gets a relief bus from the last town" {
   var trip = caravan([[5, 2], [41], [41]], after_minutes: 120)
   trip.break_down(0)

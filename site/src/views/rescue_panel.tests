@@ -98,6 +98,19 @@ test "a rescue that can't make the escort says so" {
   expect tab.is_visible("Bus 13 would miss the escort, with 36 fans. The last bus is in at 08:37.")
 }
 
+test "a rescue that hires a relief bus doesn't make another bus late for nothing" {
+  tab = open_tab("/")
+  tab.click("Set up")
+  tab.type("Escort", "{(24 + 7) * 60 + 30}")
+  tab.click("Apply")
+  tab.click("Stagger the rests")
+  tab.type("Time", "20")
+  tab.click("Bus 4")
+  tab.click("Break it down")
+  expect tab.has_text(css(".method"), "1 relief bus")
+  expect tab.has_text(css(".result"), "Everyone makes the escort.")
+}
+
 test "a double click sends one rescue" {
   tab = open_tab("/")
   tab.click("Break it down")
