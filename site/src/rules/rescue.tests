@@ -1,4 +1,7 @@
+import ./outcome { Outcome }
+import ./rehearsal { Event, play }
 import ./samples { caravan }
+import ./manifest
 
 const distant_escort = 2000
 
@@ -70,4 +73,55 @@ test "two breakdowns don't count on the same seats" {
 
 test "with nobody stranded, there's nothing to do" {
   expect propose(caravan([[3], [3]]), 0, distant_escort) == Rescue {}
+}
+
+// Six buses ten minutes apart only just share the bays, and the last is in at about minute 670.
+type Load = Int where 38 <= it <= 44
+type Heads = Int where 1 <= it <= 6
+type Minute = Int where 0 <= it < 620
+type CloseEscort = Int where 650 <= it <= 700
+
+fn first_bus_broken(families: [Heads], loads: [Load], now: Minute) -> Trip {
+  var all: List<List<manifest.FamilySize>> = [families.map(size => manifest.FamilySize(size))]
+  for load in loads { all.push([load]) }
+  var trip = caravan(all, after_minutes: now)
+  trip.break_down(0)
+  trip
+}
+
+// This is the page's own count, and owes nothing to the search.
+fn fans_missing(trip: Trip, rescue: Rescue, minutes_left: Size) -> Int {
+  night = play(trip, [Event { minute: 0, change: :rescue(rescue) }], minutes_left)
+  outcome = Outcome(night, minutes_left)
+  outcome.fans_late + outcome.fans_stranded
+}
+
+test "no other bus could take a stranded family, and get more fans to the escort" (
+  size: Heads,
+  loads: [Load; 5],
+  now: Minute,
+  escort: CloseEscort,
+) {
+  trip = first_bus_broken([size], loads, now)
+  missing = fans_missing(trip, propose(trip, now, escort), escort - now)
+  for bus in 1..=5 {
+    if trip.manifest.spare(bus) < size { continue }
+    if not trip.is_behind(bus, trip.buses[0].position()) { continue }
+    other = Rescue { transfers: [Transfer { family: 0, bus }] }
+    expect missing <= fans_missing(trip, other, escort - now)
+  }
+}
+
+test "a rescue that hires a relief bus gets as many fans to the escort as that bus alone would" (
+  families: [Heads; 5],
+  loads: [Load; 5],
+  now: Minute,
+  escort: CloseEscort,
+) {
+  trip = first_bus_broken(families, loads, now)
+  proposed = propose(trip, now, escort)
+  if proposed.relief.is_empty() { return }
+
+  alone = Rescue { ..proposed, transfers: List.filled_by(5, family => Transfer { family, bus: 6 }) }
+  expect fans_missing(trip, proposed, escort - now) <= fans_missing(trip, alone, escort - now)
 }
