@@ -47,6 +47,7 @@ added to. The rescue search panics if the trip refuses one of its transfers.
 - "Safe" allows for every later rest overflowing. So a bus can leave later than is safe, and still be forecast on time.
 - Fans stay on a bus that breaks down on the road, and get off one that breaks down at a stop. A broken bus gives up its bay. No bus turns back.
 - A relief bus can always be hired from the last town, and leaves it after 45 minutes.
+- A rescue uses the spare seats behind if it can, even when a relief bus would make fewer fans late. Of the plans that it tries with no more relief buses, it proposes the one with the fewest fans late.
 - A bus that arrives in the escort's own minute is on time.
 - The forecast uses only what has happened by the minute on the clock. A change made in the past drops the events after it.
 - A night has at most 500 changes and 50 relief buses, so that it opens in seconds. The page refuses one more.

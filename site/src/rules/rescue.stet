@@ -3,6 +3,7 @@
 import json { Json }
 import ./bus { boarding_minutes }
 import ./forecast { look_ahead }
+import ./manifest { seats }
 import ./packing
 import ./route { Stop }
 import ./trip { Trip }
@@ -19,21 +20,68 @@ pub fn Rescue.carry_out(self, edit trip: Trip) {
   for transfer in @transfers { _ = trip.send_for(transfer.family, transfer.bus) }
 }
 
-// A rescue that's being worked out, and the trip as it would leave it.
-type Draft { trip: Trip, rescue: Rescue = Rescue {} }
+// The page proposes a rescue each time that the clock is moved, so the search for a better one is
+// bounded. A plan takes a forecast for each point where fans are waiting, and one more to time it.
+const most_forecasts = 60
+
+// A rescue that's being worked out, and the trip as it would leave it. It asks nothing of the buses
+// in `passed_over`.
+type Draft { trip: Trip, passed_over: List<Size> = [], rescue: Rescue = Rescue {} }
+
+// A finished draft, and how it ends.
+type Plan { rescue: Rescue, passed_over: List<Size>, fans_late: Int }
 
 // Uses the spare seats of the buses behind, and hires a relief bus for whoever doesn't fit.
 pub fn propose(trip: Trip, now: Int, escort: Size, only_relief: Bool = false) -> Rescue {
-  var draft = Draft { trip }
-  stranded = trip.manifest.families.filter(family => trip.needs_seats(family))
+  by_relief = Draft { trip }.finish(now, escort, only_relief: true)
+  if only_relief { return by_relief.rescue }
 
-  // The fans furthest back have the fewest buses to choose from, so they choose first.
-  for point in Set.of(stranded.map(family => trip.point_of(family)).sorted()) {
-    if not only_relief { draft.use_spare_seats(point, now, escort) }
-    while not draft.waiting_at(point).is_empty() { draft.hire_relief(point) }
+  shared = share_out(trip, now, escort)
+  is_relief_better = by_relief.hires() <= shared.hires() and by_relief.fans_late < shared.fans_late
+  if is_relief_better { by_relief.rescue } else { shared.rescue }
+}
+
+// A pickup can lose a bus its bay, or keep it in one that another needs, so only timing a plan
+// shows who is late. While anyone is, each round passes over the bus that is best done without.
+fn share_out(trip: Trip, now: Int, escort: Size) -> Plan {
+  var best = Draft { trip }.finish(now, escort)
+  var latest = copy best, tries_left = most_forecasts / (stranded_points(trip).size + 1)
+  while best.fans_late > 0 {
+    var others = List<Plan>()
+    for bus in Set.of(latest.rescue.transfers.map(transfer => transfer.bus)) {
+      if bus >= trip.buses.size or tries_left == 0 { continue }
+      tries_left -= 1
+      others.push(Draft { trip, passed_over: latest.passed_over + [bus] }.finish(now, escort))
+    }
+
+    latest =
+      others.filter(plan => plan.hires() <= best.hires()).min_by(plan => plan.fans_late) else break
+    if latest.fans_late < best.fans_late { best = latest }
   }
 
-  draft.rescue
+  best
+}
+
+// The fans furthest back have the fewest buses to choose from, so they choose first.
+fn stranded_points(trip: Trip) -> Set<Int> {
+  stranded = trip.manifest.families.filter(family => trip.needs_seats(family))
+  Set.of(stranded.map(family => trip.point_of(family)).sorted())
+}
+
+fn Plan.hires(self) -> Int { @rescue.relief.size }
+
+fn Draft.finish(take self, now: Int, escort: Size, only_relief: Bool = false) -> Plan {
+  for point in stranded_points(@trip) {
+    if not only_relief { @use_spare_seats(point, now, escort) }
+    while not @waiting_at(point).is_empty() { @hire_relief(point) }
+  }
+
+  var fans_late = 0
+  for bus, journey in look_ahead(@trip.buses, now, escort) {
+    if journey.minutes_late(escort) > 0 { fans_late += seats - @trip.manifest.spare(bus) }
+  }
+
+  Plan { rescue: @rescue, passed_over: @passed_over, fans_late }
 }
 
 fn Draft.use_spare_seats(edit self, point: Int, now: Int, escort: Size) {
@@ -62,7 +110,7 @@ fn Draft.hire_relief(edit self, point: Int) {
 fn Draft.buses_behind(self, point: Int) -> List<Size> {
   var behind = List<Size>()
   for bus in 0..@trip.buses.size {
-    if @trip.is_behind(bus, point) { behind.push(bus) }
+    if @trip.is_behind(bus, point) and not @passed_over.has(bus) { behind.push(bus) }
   }
 
   behind.sorted_by(bus => (-@trip.manifest.spare(bus), -@trip.buses[bus].position()))

@@ -9,25 +9,25 @@ test "the first bus's fans are shared among the buses behind that have time to s
   expect tab.is_visible("36 fans need seats")
   expect tab.texts(css(".method")) == ["The buses behind have room for every family, whole."]
 
-  // Buses 7 and 12 have nine seats each, but no time. The next emptiest have 38 between them, and
-  // the smallest gaps are filled first. Bus 4 leaves at 21:49, takes 59 minutes to get there, and 8
-  // to load.
+  // Bus 12 has nine seats, but no time. Bus 7 would be late too, but after a pickup it finds a bay.
+  // Bus 4 leaves at 21:49, takes 59 minutes to get there, and 8 to load.
   expect tab.texts(css(".ride")) == [
-    "Bus 3 takes 7 at km 71, by 22:54",
-    "Bus 4 takes 8 at km 71, by 22:56",
-    "Bus 5 takes 6 at km 71, by 23:00",
+    "Bus 4 takes 6 at km 71, by 22:56",
+    "Bus 7 takes 9 at km 71, by 23:07",
     "Bus 8 takes 7 at km 71, by 23:12",
     "Bus 10 takes 8 at km 71, by 23:17",
+    "Bus 11 takes 6 at km 71, by 23:19",
   ]
-  expect tab.texts(css(".lane:has(.offered) .lane-number")) == ["3", "4", "5", "8", "10"]
+  expect tab.texts(css(".lane:has(.offered) .lane-number")) == ["4", "7", "8", "10", "11"]
+  expect tab.has_text(css(".result"), "Bus 6 and Bus 9 would miss the escort, with 79 fans.")
 
   tab.click("Send this rescue")
   tab.click("Bus 4")
-  expect tab.is_visible("34 aboard, 8 to pick up, 2 spare") and tab.count(css(".seat.kept")) == 8
+  expect tab.is_visible("34 aboard, 6 to pick up, 4 spare") and tab.count(css(".seat.kept")) == 6
   expect tab.count(css(".call")) == 5
   tab.type("Time", "76")
-  expect tab.is_visible("42 aboard, 2 spare") and tab.count(css(".seat.rescued")) == 8
-  expect tab.count(css(".ride")) == 3
+  expect tab.is_visible("40 aboard, 4 spare") and tab.count(css(".seat.rescued")) == 6
+  expect tab.count(css(".ride")) == 4
 }
 
 test "the last bus has nobody behind it, so a relief bus is hired" {
@@ -83,7 +83,7 @@ test "if a rescuer breaks down, its own fans and those it was going for all need
   tab.click("Send this rescue")
   tab.click("Bus 4")
   tab.click("Break it down")
-  expect tab.is_visible("42 fans need seats")
+  expect tab.is_visible("40 fans need seats")
 }
 
 test "a rescue that can't make the escort says so" {
