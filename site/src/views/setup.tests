@@ -35,3 +35,16 @@ test "a new crowd starts the night over, and a sold-out caravan needs a relief b
   tab.click("Break it down")
   expect tab.texts(css(".ride")) == ["Bus 13 (relief) takes 44 at Belo Horizonte, by 22:33"]
 }
+
+test "a form that was left open doesn't wipe out the night that another tab has planned" {
+  (first, second) = (open_tab("/"), open_tab("/"))
+  first.click("Set up")
+  second.click("Set up")
+  second.type("Tickets", "40")
+  second.click("Apply")
+  second.click("Hold it 15 min")
+  first.type("Escort", "{(24 + 9) * 60}")
+  first.click("Apply")
+  expect second.texts(css(".entry")) == ["21:40 Bus 1 held 15 min"]
+  expect second.is_visible("480 of 480")
+}
