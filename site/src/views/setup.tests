@@ -48,3 +48,24 @@ test "a form that was left open doesn't wipe out the night that another tab has 
   expect second.texts(css(".entry")) == ["21:40 Bus 1 held 15 min"]
   expect second.is_visible("480 of 480")
 }
+
+test "a form shows and keeps what another tab has set up, apart from the slider that she moves" {
+  set_time_limit(120s)
+  sliders: List<Text> = ["First bus", "Escort", "Tickets"]
+  mine: List<Text> = ["1200", "2000", "40"]
+  theirs: List<Text> = ["1100", "2100", "30"]
+  moved = each(0..3)
+  both = List.filled_by(3, slider => if slider == moved { mine[slider] } else { theirs[slider] })
+
+  (first, second) = (open_tab("/"), open_tab("/"))
+  first.click("Set up")
+  first.type(sliders[moved], mine[moved])
+  second.click("Set up")
+  for at, slider in sliders { second.type(slider, theirs[at]) }
+  second.click("Apply")
+  expect sliders.map(slider => first.value(slider)) == both
+
+  first.click("Apply")
+  second.click("Set up")
+  expect sliders.map(slider => second.value(slider)) == both
+}
