@@ -6,9 +6,13 @@ import ../rules/manifest { seats }
 import ../words
 
 pub view SetupDialog(on.close) {
-  var start: StartTime = console.setup.start
-  var escort: EscortTime = console.setup.escort
-  var fans_per_bus: FansPerBus = console.setup.fans_per_bus
+  // A slider follows the saved setup until she moves it, since another tab may change that.
+  var moved_start: StartTime? = none
+  var moved_escort: EscortTime? = none
+  var moved_fans: FansPerBus? = none
+  live start: StartTime = @moved_start else console.setup.start
+  live escort: EscortTime = @moved_escort else console.setup.escort
+  live fans_per_bus: FansPerBus = @moved_fans else console.setup.fans_per_bus
 
   fn apply() {
     console.set_up(Setup { start: @start, escort: @escort, fans_per_bus: @fans_per_bus })
@@ -27,7 +31,8 @@ pub view SetupDialog(on.close) {
           min={club.earliest_start}
           max={club.latest_start}
           step="5"
-          value={edit @start}
+          value={@start}
+          on.input={@moved_start = value}
         />
       </label>
       <label>
@@ -39,7 +44,8 @@ pub view SetupDialog(on.close) {
           min={club.earliest_escort}
           max={club.latest_escort}
           step="5"
-          value={edit @escort}
+          value={@escort}
+          on.input={@moved_escort = value}
         />
       </label>
       <label>
@@ -52,7 +58,8 @@ pub view SetupDialog(on.close) {
           aria-valuetext="{@fans_per_bus * bus_count}"
           min={club.fewest_per_bus}
           max={seats}
-          value={edit @fans_per_bus}
+          value={@fans_per_bus}
+          on.input={@moved_fans = value}
         />
         <small>"Changing the tickets brings different families, so the night starts over."</small>
       </label>

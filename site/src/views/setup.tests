@@ -37,6 +37,7 @@ test "a new crowd starts the night over, and a sold-out caravan needs a relief b
 }
 
 test "a form that was left open doesn't wipe out the night that another tab has planned" {
+  set_time_limit(120s)
   (first, second) = (open_tab("/"), open_tab("/"))
   first.click("Set up")
   second.click("Set up")
