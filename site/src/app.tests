@@ -71,6 +71,17 @@ test "a saved rehearsal that can't be read gives way to a fresh one" {
   expect tab.is_visible("330 of 444")
 }
 
+test "she's told that her saved night couldn't be read, before a change replaces it" {
+  tab = open_tab("/")
+  tab.store(:local, "rehearsal", `{"events":[{"minute":0,"chan`)
+  tab.reload()
+  expect tab.texts(css(".unreadable")) == [
+    "Your saved rehearsal couldn't be opened, so this is a fresh one. Any change will replace it.",
+  ]
+  tab.click("Hold it 15 min")
+  expect tab.count(css(".unreadable")) == 0
+}
+
 test "a saved order to wait for 190 years doesn't hang the page" {
   tab = open_tab("/")
   orders = `[{"bus":0,"leaves_in":100000000,"rests":[]}]`
