@@ -82,6 +82,27 @@ test "she's told that her saved night couldn't be read, before a change replaces
   expect tab.count(css(".unreadable")) == 0
 }
 
+test "whatever is saved, the page either shows it or says that it can't" {
+  set_time_limit(120s)
+  (early, late) = (`{"minute":5,"change":{"hold":0}}`, `{"minute":9,"change":{"hold":1}}`)
+  events: List<Text> = each(
+    [early, late],
+    [late, early],
+    [early, `{"minute":9,"change":{"from_a_later_version":1}}`],
+    [early, `{"minute":99999,"change":{"hold":1}}`],
+    List<Text>.filled(501, early),
+  )
+
+  // It comes from another tab first, and is then read afresh.
+  tab = open_tab("/")
+  expect tab.count(css(".unreadable")) == 0
+  tab.store(:local, "rehearsal", `{"events":[` + events.join(",") + "]}")
+  for _ in 0..2 {
+    expect (tab.count(css(".entry")), tab.count(css(".unreadable"))) is (2, 0) | (0, 1)
+    tab.reload()
+  }
+}
+
 test "a saved order to wait for 190 years doesn't hang the page" {
   tab = open_tab("/")
   orders = `[{"bus":0,"leaves_in":100000000,"rests":[]}]`
