@@ -51,7 +51,7 @@ added to. The rescue search panics if the trip refuses one of its transfers.
 - A bus that arrives in the escort's own minute is on time.
 - The forecast uses only what has happened by the minute on the clock. A change made in the past drops the events after it.
 - A night has at most 500 changes and 50 relief buses, so that it opens in seconds. The page refuses one more.
-- A saved rehearsal gives way to a fresh one if it's over those limits, has events out of order or past three days, or orders a bus to wait over a day or rest at more than 8 stops.
+- A saved rehearsal gives way to a fresh one, with a notice, if it's damaged, is over those limits, has events out of order or past three days, or orders a bus to wait over a day or rest at more than 8 stops.
 
 ## The code
 

@@ -2,6 +2,7 @@
 header { display: flex; flex-wrap: wrap; align-items: center; gap: 2px 14px; padding: 10px 0 }
 h1 { color: var(--chosen); font-size: 20px }
 .stage { padding: 0; overflow: hidden }
+.unreadable { margin-bottom: 12px }
 .tools { display: flex; flex-wrap: wrap; margin-inline-start: auto }
 main { display: grid; grid-template-columns: minmax(0, 1fr); gap: 12px; align-items: start }
 aside { display: grid; gap: 12px; outline: none }

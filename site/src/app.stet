@@ -38,6 +38,11 @@ view Page() {
         </button>
       </div>
     </header>
+    if console.is_unreadable {
+      <p class="alert warning unreadable" role="alert">
+        "Your saved rehearsal couldn't be opened, so this is a fresh one. Any change will replace it."
+      </p>
+    }
     <main>
       <div class="top"><Verdict/></div>
       <section class="panel stage" aria-label="Rehearsal"><Transport/><Road/></section>

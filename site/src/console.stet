@@ -22,6 +22,7 @@ live saved = storage.slot(
 var cursor: Int = @saved.value.events.last()?.minute else 0
 var chosen_bus: Size = 0
 
+pub live is_unreadable = @saved.is_unreadable
 pub live setup = @saved.value.setup
 pub live events = @saved.value.events
 pub live escort = @setup.escort_minute()
