@@ -40,3 +40,20 @@ test "the chart marks the whole hours, and the minute on the clock" with test_ta
   tab.type("Time", "313")
   expect tab.attribute(css("[aria-label='Rests at Itaguara'] .now"), "d") == "M545 0V66"
 }
+
+// Bus 12 is held for three hours, and then breaks down, which brings the end of the night forward.
+fn open_a_night_cut_short() -> test_tabs.BrowserTab {
+  tab = open_tab("/")
+  holds = List.filled(12, `{"minute":10,"change":{"hold":11}}`).join(",")
+  breakdown = `{"minute":300,"change":{"break_down":11}}`
+  tab.store(:local, "rehearsal", `{"events":[` + holds + "," + breakdown + "]}")
+  tab.click("Rest stops")
+  tab
+}
+
+test "winding back to before a breakdown shows the rests that it cut off" with test_tabs {
+  tab = open_a_night_cut_short()
+  tab.type("Time", "299")
+  block = css("[aria-label='Rests at Extrema'] [aria-label^='Bus 12,'] rect")
+  expect tab.attribute(block, "x")?.to_float() is some(x) and x < 1000.0
+}
