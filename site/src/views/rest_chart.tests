@@ -41,10 +41,10 @@ test "the chart marks the whole hours, and the minute on the clock" with test_ta
   expect tab.attribute(css("[aria-label='Rests at Itaguara'] .now"), "d") == "M545 0V66"
 }
 
-// Bus 12 is held for three hours, and then breaks down, which brings the end of the night forward.
-fn open_a_night_cut_short() -> test_tabs.BrowserTab {
+// Bus 12 is held, and then breaks down, which brings the end of the night forward.
+fn open_a_night_cut_short(hold_count: Size) -> test_tabs.BrowserTab {
   tab = open_tab("/")
-  holds = List.filled(12, `{"minute":10,"change":{"hold":11}}`).join(",")
+  holds = List.filled(hold_count, `{"minute":10,"change":{"hold":11}}`).join(",")
   breakdown = `{"minute":300,"change":{"break_down":11}}`
   tab.store(:local, "rehearsal", `{"events":[` + holds + "," + breakdown + "]}")
   tab.click("Rest stops")
@@ -52,8 +52,29 @@ fn open_a_night_cut_short() -> test_tabs.BrowserTab {
 }
 
 test "winding back to before a breakdown shows the rests that it cut off" with test_tabs {
-  tab = open_a_night_cut_short()
+  tab = open_a_night_cut_short(12)
   tab.type("Time", "299")
   block = css("[aria-label='Rests at Extrema'] [aria-label^='Bus 12,'] rect")
   expect tab.attribute(block, "x")?.to_float() is some(x) and x < 1000.0
+}
+
+test "at any minute, every rest on the road is drawn within the chart" with test_tabs {
+  set_time_limit(120s)
+  tab = open_a_night_cut_short(each(1, 40))
+  for minute in [0, 10, 299, 300] {
+    tab.type("Time", "{minute}")
+    var drawn = 0
+    for stop in 1..meeting_point {
+      rests = "[aria-label='Rests at {route.name(stop)}']"
+      for bus in tab.texts(css("{rests} .block")) {
+        block = css("{rests} [aria-label^='Bus {bus},'] rect")
+        expect tab.attribute(block, "x")?.to_float() is some(x)
+          and tab.attribute(block, "width")?.to_float() is some(length)
+          and 110.0 <= x < x + length <= 1000.0
+        drawn += 1
+      }
+    }
+
+    expect drawn == tab.count(css(".lane .rest"))
+  }
 }
