@@ -30,13 +30,14 @@ fn blocks_at(stop: Stop) -> List<Block> {
   blocks
 }
 
-fn x_of(minute: Int) -> F64 {
-  left + F64(minute) / F64(console.end) * (F64(width) - left - 20.0)
-}
+// The forecast can outlast the slider, since a later event may cut the night short.
+live end = max(console.end, console.night.last_minute())
+
+fn x_of(minute: Int) -> F64 { left + F64(minute) / F64(@end) * (F64(width) - left - 20.0) }
 
 // The minutes at which the clock shows a whole hour.
 live hours = List
-  .filled_by(console.end + 1, minute => minute)
+  .filled_by(@end + 1, minute => minute)
   .filter(minute => (console.setup.start + minute) % 60 == 0)
 
 pub view RestChart() {
