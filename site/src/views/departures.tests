@@ -80,3 +80,13 @@ test "a stop that's behind a bus can't be changed, and a broken bus has none ahe
   tab.click("Break it down")
   expect tab.count(css("[data-cell^='1-']")) == 2
 }
+
+test "a hold after a rest isn't shown as more rest" {
+  tab = open_tab("/")
+  tab.click("Bus 2")
+
+  // Its rest at Perdões ends at minute 212, which is 01:12.
+  tab.type("Time", "212")
+  tab.click("Hold it 15 min")
+  expect tab.texts(css("[data-cell='2-3'].in_bay small")) == ["leaves 01:27"]
+}
