@@ -90,3 +90,23 @@ test "a hold after a rest isn't shown as more rest" {
   tab.click("Hold it 15 min")
   expect tab.texts(css("[data-cell='2-3'].in_bay small")) == ["leaves 01:27"]
 }
+
+test "the table has a bus rest until it leaves just when the chart does" {
+  set_time_limit(120s)
+
+  // Bus 2 rests at Perdões from minute 182 to 212, and Bus 1 is there too. Either delay keeps it.
+  event = `{"minute":` + each("190", "211", "212") + `,"change":`
+  pickup = `{"rescue":{"transfers":[{"family":0,"bus":1}]}}`
+  changes: List<Text> = each([`{"hold":1}`], [`{"break_down":0}`, pickup])
+  events = changes.map(change => event + change + "}").join(",")
+  tab = open_tab("/")
+  tab.store(:local, "rehearsal", `{"events":[` + events + "]}")
+  tab.type("Time", "212")
+  (saying, time) = tab.texts(css("[data-cell='2-3'] small"))[0].cut_last(' ')
+  leaves = time else panic("the cell has no time")
+  expect leaves != "01:12"
+
+  tab.click("Rest stops")
+  rests_until_then = tab.count(css("[aria-label='Bus 2, 00:42 to {leaves}']")) == 1
+  expect saying == if rests_until_then { "rests to" } else { "leaves" }
+}
