@@ -6,7 +6,7 @@ import widgets/toasts
 import ../console
 import ../rules/bus { overflow_minutes }
 import ../rules/driver { max_wheel_minutes }
-import ../rules/forecast { Rest }
+import ../rules/forecast { Visit }
 import ../rules/route { Stop, meeting_point, origin }
 import ../words
 
@@ -79,7 +79,7 @@ view Cell(bus: Size, stop: Stop) {
     >
       <strong>{console.time(departure.latest_safe)}</strong>
       <small class.tight={not departure.is_safe()}>
-        "{verb(visit.rest, departure.minute > visit.arrives or stop == origin)} {console.time(departure.minute)}"
+        "{verb(visit, departure.minute)} {console.time(departure.minute)}"
         if not departure.is_safe() { <Icon name={icons.triangle_alert}/> }
       </small>
       if not departure.is_safe() { <span class="sr-only">"which is too late to be safe"</span> }
@@ -89,10 +89,10 @@ view Cell(bus: Size, stop: Stop) {
   }
 }
 
-table verb(rest: Rest, has_stood: Bool) -> Str {
-  :no_rest | false => "passes"
-  :no_rest | true  => "leaves"
-  _        | _     => "rests to"
+// A hold or a pickup can keep a bus at a stop after its rest is over.
+fn verb(visit: Visit, departure: Int) -> Str {
+  if visit.rest != :no_rest and visit.rest_ends == departure { return "rests to" }
+  if departure > visit.arrives or visit.stop == origin { "leaves" } else { "passes" }
 }
 
 // The driver would take a required rest anyway, so this explains why it stays.
