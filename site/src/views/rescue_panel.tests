@@ -50,6 +50,19 @@ test "the last bus has nobody behind it, so a relief bus is hired" {
   expect tab.count(css(".lane")) == 12 and tab.is_visible("36 aboard, 8 spare")
 }
 
+test "a town that sends two relief buses is named once" {
+  tab = open_tab("/")
+  tab.type("Time", "60")
+  for bus in ["Bus 11", "Bus 12"] {
+    tab.click(bus)
+    tab.click("Break it down")
+  }
+
+  expect tab.texts(css(".method")) == [
+    "No room was found behind for every family. 2 relief buses can leave Belo Horizonte in 45 min.",
+  ]
+}
+
 test "a rescue ends as its proposal said" {
   set_time_limit(120s)
   tab = open_tab("/")
