@@ -55,7 +55,7 @@ view Proposal(offer: Offer) {
 fn method(proposed: Rescue, only_relief: Bool) -> Text {
   if proposed.relief.is_empty() { return "The buses behind have room for every family, whole." }
 
-  towns = words.list(proposed.relief.map(route.name))
+  towns = words.list(Set.of(proposed.relief).map(route.name))
   hired = proposed.relief.size.with_noun("relief bus", "relief buses")
   reason = if only_relief { "" } else { "No room was found behind for every family. " }
   "{reason}{hired} can leave {towns} in {relief_call_out_minutes} min."
