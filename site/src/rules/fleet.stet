@@ -80,7 +80,7 @@ pub spec fn fits_the_bays(buses: [Bus]) -> Bool {
 }
 
 // A bus is only turned away from a stop whose bays are all taken.
-spec fn overflows_only_when_full(before: [Bus], after: [Bus]) -> Bool {
+pub spec fn overflows_only_when_full(before: [Bus], after: [Bus]) -> Bool {
   after.size == before.size and every id, bus in after {
     if bus.stop != before[id].stop and bus.rest_left > 0 and not bus.has_bay {
       bays_taken(after, bus.stop) >= route.bays(bus.stop)

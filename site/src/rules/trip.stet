@@ -106,6 +106,7 @@ pub fn Trip.is_behind(self, bus: Size, point: Int) -> Bool {
 pub fn Trip.tick(edit self) {
   claim @buses.size == old @buses.size
   claim every id, bus in old @buses { is_one_minute(bus, @buses[id]) }
+  claim fleet.overflows_only_when_full(old @buses, @buses)
   claim moves_only_the_stranded(old @manifest, self)
 
   // A family's wait only ends on the bus that was sent for it.
