@@ -8,6 +8,12 @@ written in Stet, whose pages are experimental.
     stet test           # some of the tests need Chromium
     stet prove
 
+## Questions for the owner
+
+- **Should the page hire a relief bus when the fans would fit behind, but some would then be late?** It doesn't, since the brief asks for spare places. With the escort at 08:20 and no plan, break Bus 6 down at 22:40: the proposal says that 40 fans would be late, and *Use only relief buses* gets everyone in.
+- **Should it ask before it drops her work?** *Start over*, new tickets and a change in the past all drop events at once. Undo brings them back, but not after a reload or a change in another tab.
+- **Are 500 changes and 50 relief buses a night enough?** The brief has no limit. At either one, stranded fans may get no rescue until she undoes something or winds back.
+
 ## Using it
 
 - **Play** the night, or drag the clock to any minute. With no plan, the stops overflow and three buses are late.
@@ -23,7 +29,7 @@ The proofs cover every minute of any rehearsal, as `play` works it out for the p
 | Rule | Proved | Only tested |
 |-|-|-|
 | Every passenger is on one bus or at one known stop. | A family has exactly one place, which is a stop or a bus that exists. Every minute has all the families that set out. | That every ticket sold becomes a passenger. |
-| Only the stranded move. | A family only leaves a stop or a broken bus, for a place that's no further back and under 1½ km on. A bus can be sent for a stranded family with no ride just when it's under way, has the seats and hasn't gone by. The night never ends with a family still waiting for a bus that was sent. | That a proposed rescue has a seat for everyone, and gets them to the meeting point. |
+| Only the stranded move. | A family only leaves a stop or a broken bus, for a place that's no further back and under 1½ km on. A bus can be sent for a stranded family with no ride just when it's under way, has the seats and hasn't gone by. The night never ends with a family still waiting for a bus that was sent. | That a proposed rescue has a seat for everyone, and gets them to the meeting point. That it leaves no more fans late than its relief bus alone would, or than another bus would that could take a single stranded family. |
 | No bus is overfilled. | No bus has more people than seats, counting those that it has promised to pick up. | That there are 44 seats. |
 | A transfer never splits a family. | Passengers have no place apart from their family's, and no family ever changes size. | |
 | No plan skips a driver's rest. | Whatever its orders, no bus moves for over 4 hours without standing still for 30 minutes on end. The searches never time a plan as quicker than its driving and its required rests. | That a hold or a pickup doesn't count as that rest, and where each rest is taken. |
@@ -32,9 +38,9 @@ The proofs cover every minute of any rehearsal, as `play` works it out for the p
 | The latest safe departure is safe. | A bus that leaves by then makes the escort, whatever happens to the others, unless a later change names that bus. That holds in the searches' forecasts too. | That a minute later isn't safe, so that the time isn't needlessly early. |
 
 **Where the proofs stop.** The choice of rests and of rescuers, which events the page passes to `play`,
-and all that it draws are only tested. Both searches can miss a better plan. The claims take the table
-of towns, and a bus's own account of its position and activity, as given. They say nothing about a call
-that panics or never ends.
+and all that it draws are only tested. So is that a breakdown, a hold or a new plan takes effect at all.
+Both searches can miss a better plan. The claims take the table of towns, and a bus's own account of its
+position, activity and spare seats, as given. They say nothing about a call that panics or never ends.
 
 **Checked at run time.** A rehearsal is checked against the limits below each time that it's read or
 added to. The rescue search panics if the trip refuses one of its transfers.
