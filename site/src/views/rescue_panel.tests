@@ -1,4 +1,4 @@
-import test_tabs { css, open_tab, wait }
+import test_tabs { BrowserTab, css, open_tab, wait }
 
 with test_tabs
 
@@ -164,4 +164,22 @@ test "asking for only relief buses lasts for one rescue" {
   tab.click("Bus 2")
   tab.click("Break it down")
   expect not tab.is_checked("Use only relief buses")
+}
+
+// With the escort at 08:20, the buses behind Bus 6 have the seats, but Bus 12 hasn't the time.
+fn break_bus_6_before_a_later_escort(tab: BrowserTab) {
+  tab.click("Set up")
+  tab.type("Escort", "{(24 + 8) * 60 + 20}")
+  tab.click("Apply")
+  tab.type("Time", "60")
+  tab.click("Bus 6")
+  tab.click("Break it down")
+}
+
+test "a relief bus is hired if spare seats would make fans miss the escort" {
+  tab = open_tab("/")
+  break_bus_6_before_a_later_escort(tab)
+  expect tab.texts(css(".ride strong")) == ["Bus 13 (relief)"]
+  tab.click("Send this rescue")
+  expect tab.is_visible("444 of 444")
 }
