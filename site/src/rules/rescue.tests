@@ -112,16 +112,18 @@ test "no other bus could take a stranded family, and get more fans to the escort
   }
 }
 
-test "a rescue that hires a relief bus gets as many fans to the escort as that bus alone would" (
+test "a rescue gets as many fans to the escort as a relief bus alone would" (
   families: [Heads; 5],
   loads: [Load; 5],
   now: Minute,
   escort: CloseEscort,
 ) {
   trip = first_bus_broken(families, loads, now)
-  proposed = propose(trip, now, escort)
-  if proposed.relief.is_empty() { return }
+  alone = Rescue {
+    relief: [route.stop_before(trip.buses[0].position())],
+    transfers: List.filled_by(5, family => Transfer { family, bus: 6 }),
+  }
 
-  alone = Rescue { ..proposed, transfers: List.filled_by(5, family => Transfer { family, bus: 6 }) }
-  expect fans_missing(trip, proposed, escort - now) <= fans_missing(trip, alone, escort - now)
+  missing = fans_missing(trip, propose(trip, now, escort), escort - now)
+  expect missing <= fans_missing(trip, alone, escort - now)
 }
