@@ -35,6 +35,7 @@ live line_up = club.line_up(@bookings)
 live past_count = @events.count(event => event.minute <= @cursor)
 pub live night = rehearsal.play(@line_up, @events[..@past_count], @escort)
 pub live outcome = Outcome(@night, @escort)
+pub live relief_left = rehearsal.relief_left_after(@events[..@past_count])
 
 // The end of the slider allows for every event, so that it doesn't move while it's being dragged.
 live last_minute = rehearsal.play(@line_up, @events, @escort).last_minute()

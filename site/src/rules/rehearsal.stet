@@ -57,8 +57,13 @@ pub fn from_saved(text: Str) -> Rehearsal? {
 fn are_playable(events: [Event]) -> Bool {
   events.size <= most_events
     and events.is_sorted_by(event => event.minute)
-    and events.sum(event => event.change.buses_hired()) <= most_relief_buses
+    and relief_left_after(events) >= 0
     and events.all(event => event.change.has_sound_orders())
+}
+
+// How many more relief buses the night may hire.
+pub fn relief_left_after(events: [Event]) -> Int {
+  most_relief_buses - events.sum(event => event.change.buses_hired())
 }
 
 fn Change.buses_hired(self) -> Int {

@@ -29,16 +29,64 @@ const most_forecasts = 60
 type Draft { trip: Trip, passed_over: List<Size> = [], rescue: Rescue = Rescue {} }
 
 // A finished draft, and how it ends.
-type Plan { rescue: Rescue, passed_over: List<Size>, fans_late: Int }
+pub type Plan { pub readonly rescue: Rescue, pub readonly fans_late: Int, passed_over: List<Size> }
 
-// Uses the spare seats of the buses behind, and hires a relief bus for whoever doesn't fit.
-pub fn propose(trip: Trip, now: Int, escort: Size, only_relief: Bool = false) -> Rescue {
+pub fn Plan.hires(self) -> Int { @rescue.relief.size }
+
+// The rescue that the page proposes, and those that she may send in its place.
+pub type Options {
+  pub readonly proposed: Plan,
+  pub readonly seats_first: Plan?,  // This is none unless the proposal hires more than it does.
+  pub readonly only_relief: Plan?,  // This is none if the night can't hire that many.
+}
+  // No rescue on offer gets more fans to the escort than the proposal.
+  claim if @only_relief is some(other) { @proposed.fans_late <= other.fans_late }
+  // An extra bus is only hired if it gets somebody there.
+  claim if @seats_first is some(other) {
+    @proposed.fans_late < other.fans_late and @proposed.hires() > other.hires()
+  }
+
+// `relief_left` is how many more relief buses the night may hire.
+pub fn propose(trip: Trip, now: Int, escort: Size, relief_left: Int) -> Options {
   by_relief = Draft { trip }.finish(now, escort, only_relief: true)
-  if only_relief { return by_relief.rescue }
-
   shared = share_out(trip, now, escort)
+
+  // This uses the spare seats of the buses behind, and only hires if somebody doesn't fit.
   is_relief_better = by_relief.hires() <= shared.hires() and by_relief.fans_late < shared.fans_late
-  if is_relief_better { by_relief.rescue } else { shared.rescue }
+  seats_first = if is_relief_better { by_relief } else { shared }
+  choose(seats_first, by_relief, relief_left)
+}
+
+// The fewest fans late comes first, and then the fewest relief buses.
+fn choose(seats_first: Plan, only_relief: Plan, relief_left: Int) -> Options {
+  claim result.proposed.is_as_good_as(seats_first)
+  claim only_relief.hires() > relief_left or result.proposed.is_as_good_as(only_relief)
+  claim result.proposed == seats_first
+    or (result.proposed == only_relief and only_relief.hires() <= relief_left)
+  claim result.seats_first
+    == if result.proposed.hires() > seats_first.hires() { some(seats_first) } else { none }
+  claim result.only_relief
+    == if only_relief.hires() <= relief_left { some(only_relief) } else { none }
+
+  can_hire = only_relief.hires() <= relief_left
+  proposed = if can_hire and only_relief.cost() < seats_first.cost() {
+    only_relief
+  } else {
+    seats_first
+  }
+
+  Options {
+    proposed,
+    seats_first: if proposed.hires() > seats_first.hires() { seats_first } else { none },
+    only_relief: if can_hire { only_relief } else { none },
+  }
+}
+
+fn Plan.cost(self) -> (Int, Int) { (@fans_late, @hires()) }
+
+spec fn Plan.is_as_good_as(self, other: Plan) -> Bool {
+  @fans_late < other.fans_late
+    or (@fans_late == other.fans_late and @rescue.relief.size <= other.rescue.relief.size)
 }
 
 // A pickup can lose a bus its bay, or keep it in one that another needs, so only timing a plan
@@ -67,8 +115,6 @@ fn stranded_points(trip: Trip) -> Set<Int> {
   stranded = trip.manifest.families.filter(family => trip.needs_seats(family))
   Set.of(stranded.map(family => trip.point_of(family)).sorted())
 }
-
-fn Plan.hires(self) -> Int { @rescue.relief.size }
 
 fn Draft.finish(take self, now: Int, escort: Size, only_relief: Bool = false) -> Plan {
   for point in stranded_points(@trip) {

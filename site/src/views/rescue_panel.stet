@@ -4,7 +4,8 @@ import ../playback
 import ../proposal { Offer }
 import ../rules/club
 import ../rules/outcome { Outcome }
-import ../rules/rescue { Rescue }
+import ../rules/rehearsal { most_relief_buses }
+import ../rules/rescue { Options, Rescue }
 import ../rules/rides { Ride }
 import ../rules/route
 import ../rules/trip { relief_call_out_minutes }
@@ -18,9 +19,10 @@ pub view RescuePanel() {
       <h2 class="trouble">
         {proposal.fans_without_seats.with_noun("fan needs a seat", "fans need seats")}
       </h2>
-      match proposal.offer {
-        some(offer) => <Proposal offer={offer}/>
-        none => <button class="primary" on.click={playback.pause()}>"Pause and find seats"</button>
+      if proposal.offer is some(offer) and proposal.options is some(options) {
+        <Proposal offer={offer} options={options}/>
+      } else {
+        <button class="primary" on.click={playback.pause()}>"Pause and find seats"</button>
       }
     </section>
   } else if not @coming.is_empty() {
@@ -31,8 +33,8 @@ pub view RescuePanel() {
   }
 }
 
-view Proposal(offer: Offer) {
-  <p class="method">{method(offer.rescue, proposal.only_relief)}</p>
+view Proposal(offer: Offer, options: Options) {
+  <p class="method">{method(offer.rescue, options, proposal.only_relief)}</p>
   <p
     class="result"
     class.safe={offer.outcome.fans_late == 0}
@@ -44,21 +46,34 @@ view Proposal(offer: Offer) {
     <input
       type="checkbox"
       checked={proposal.only_relief}
+      disabled={options.only_relief is none}
       on.change={proposal.use_only_relief(checked)}
     />
     "Use only relief buses"
   </label>
+  if options.only_relief is none {
+    <small class="muted limit">
+      "That would take the night over its {most_relief_buses} relief buses."
+    </small>
+  }
   <button class="primary" on.click={proposal.accept()}>"Send this rescue"</button>
   <Rides all={offer.rides}/>
 }
 
-fn method(proposed: Rescue, only_relief: Bool) -> Text {
-  if proposed.relief.is_empty() { return "The buses behind have room for every family, whole." }
+fn method(chosen: Rescue, options: Options, only_relief: Bool) -> Text {
+  if chosen.relief.is_empty() { return "The buses behind have room for every family, whole." }
 
-  towns = words.list(Set.of(proposed.relief).map(route.name))
-  hired = proposed.relief.size.with_noun("relief bus", "relief buses")
-  reason = if only_relief { "" } else { "No room was found behind for every family. " }
-  "{reason}{hired} can leave {towns} in {relief_call_out_minutes} min."
+  towns = words.list(Set.of(chosen.relief).map(route.name))
+  hired = chosen.relief.size.with_noun("relief bus", "relief buses")
+  call_out = "{hired} can leave {towns} in {relief_call_out_minutes} min."
+  if only_relief { return call_out }
+
+  without = options.seats_first else return "No room was found behind for every family. {call_out}"
+  extra = chosen.relief.size - without.hires()
+  which = if without.hires() > 0 { "{extra} of them" } else if extra == 1 { "It" } else { "They" }
+  (verb, them) = if extra == 1 { ("is", "it") } else { ("are", "them") }
+  late = without.fans_late.with_noun("fan", "fans")
+  "{call_out} {which} {verb} hired to keep fans on time: {late} would be late without {them}."
 }
 
 fn consequence(outcome: Outcome) -> Text {

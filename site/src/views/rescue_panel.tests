@@ -180,6 +180,67 @@ test "a relief bus is hired if spare seats would make fans miss the escort" {
   tab = open_tab("/")
   break_bus_6_before_a_later_escort(tab)
   expect tab.texts(css(".ride strong")) == ["Bus 13 (relief)"]
+  expect tab.texts(css(".method")) == [
+    "1 relief bus can leave Belo Horizonte in 45 min. It is hired to keep fans on time: 40 fans would be late without it.",
+  ]
   tab.click("Send this rescue")
   expect tab.is_visible("444 of 444")
+}
+
+test "nothing is hired if a relief bus would leave as many fans late" {
+  tab = open_tab("/")
+  tab.type("Time", "200")
+  tab.click("Bus 3")
+  tab.click("Break it down")
+  tab.click("Use only relief buses")
+  expect tab.has_text(css(".result"), "with 74 fans.")
+  tab.click("Use only relief buses")
+  tab.click("Send this rescue")
+  expect tab.is_visible("370 of 444") and tab.count(css(".lane")) == 12
+}
+
+test "nothing is hired if the spare seats get everyone in" {
+  tab = open_tab("/")
+  tab.click("Stagger the rests")
+  tab.type("Time", "60")
+  tab.click("Bus 8")
+  tab.click("Break it down")
+  tab.click("Send this rescue")
+  expect tab.texts(css(".verdict dd"))[..2].join(", ") == "444 of 444, 07:08"
+  expect tab.count(css(".lane")) == 12
+}
+
+// These are hired at the meeting point, so they're no help to anyone.
+fn idle_hires(minute: Int, count: Int) -> Text {
+  towns = List.filled(count, "8").join(",")
+  `{"minute":` + "{minute}" + `,"change":{"rescue":{"relief":[` + towns + "]}}}"
+}
+
+test "the night's last relief bus is hired to keep fans on time, but not one more" {
+  set_time_limit(120s)
+  (hired, is_at_limit) = each((49, false), (50, true))
+  tab = open_tab("/")
+  tab.store(:local, "rehearsal", `{"events":[` + idle_hires(0, hired) + "]}")
+  break_bus_6_before_a_later_escort(tab)
+  expect tab.is_disabled("Use only relief buses") == is_at_limit
+  expect tab.is_visible("That would take the night over its 50 relief buses.") == is_at_limit
+  tab.click("Send this rescue")
+  expect tab.count(css(".lane")) == 62
+  expect tab.is_visible(if is_at_limit { "404 of 444" } else { "444 of 444" })
+}
+
+test "hires that a rescue would drop don't count against the limit" {
+  set_time_limit(120s)
+  tab = open_tab("/")
+  events = `{"minute":60,"change":{"break_down":5}},` + idle_hires(61, 50)
+  tab.store(:local, "rehearsal", `{"setup":{"escort":1940},"events":[` + events + "]}")
+  tab.type("Time", "60")
+  tab.click("Use only relief buses")
+
+  // A minute later she can't have what she asked for.
+  tab.type("Time", "61")
+  expect not tab.is_checked("Use only relief buses") and tab.count(css(".ride")) == 6
+  tab.type("Time", "60")
+  tab.click("Send this rescue")
+  expect tab.is_visible("444 of 444") and tab.count(css(".lane")) == 13
 }
