@@ -2,12 +2,12 @@
 import ./console
 import ./playback
 import ./rules/outcome { Outcome }
-import ./rules/rescue { Options, Rescue }
+import ./rules/rescue { Choice, Options, Rescue }
 import ./rules/rides { Ride }
 
 pub data Offer { rescue: Rescue, rides: List<Ride>, outcome: Outcome }
 
-var wants_only_relief = false
+var wanted = Choice.proposed
 
 pub live fans_without_seats = console.trip.manifest.families.sum(family => {
   if console.trip.needs_seats(family) { Int(family.size) } else { 0 }
@@ -20,14 +20,9 @@ pub live options: Options? = if @fans_without_seats == 0 or playback.is_playing 
   rescue.propose(console.trip, console.now, console.escort, console.relief_left)
 }
 
-pub live only_relief = @wants_only_relief and @options?.only_relief is not none
-
-pub live offer: Offer? = if @options is some(options) {
-  plan = if @only_relief and options.only_relief is some(other) { other } else { options.proposed }
-  make_offer(plan.rescue)
-} else {
-  none
-}
+// What she asked for at one minute may not be on offer at another.
+pub live choice: Choice = if @options?.get(@wanted) is none { :proposed } else { @wanted }
+pub live offer: Offer? = @options?.get(@choice).map(plan => make_offer(plan.rescue))
 
 fn make_offer(chosen: Rescue) -> Offer {
   night = console.preview(:rescue(chosen))
@@ -38,9 +33,9 @@ fn make_offer(chosen: Rescue) -> Offer {
   }
 }
 
-pub fn use_only_relief(is_wanted: Bool) { @wants_only_relief = is_wanted }
+pub fn choose(picked: Choice) { @wanted = picked }
 
 pub fn accept() {
   console.make(:rescue(@offer?.rescue else return))
-  @wants_only_relief = false
+  @wanted = :proposed
 }

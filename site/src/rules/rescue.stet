@@ -46,6 +46,17 @@ pub type Options {
     @proposed.fans_late < other.fans_late and @proposed.hires() > other.hires()
   }
 
+pub type Choice = proposed | seats_first | only_relief
+
+// This is none if the choice isn't on offer.
+pub fn Options.get(self, choice: Choice) -> Plan? {
+  match choice {
+    :proposed => @proposed
+    :seats_first => @seats_first
+    :only_relief => @only_relief
+  }
+}
+
 // `relief_left` is how many more relief buses the night may hire.
 pub fn propose(trip: Trip, now: Int, escort: Size, relief_left: Int) -> Options {
   by_relief = Draft { trip }.finish(now, escort, only_relief: true)

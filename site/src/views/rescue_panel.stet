@@ -5,7 +5,7 @@ import ../proposal { Offer }
 import ../rules/club
 import ../rules/outcome { Outcome }
 import ../rules/rehearsal { most_relief_buses }
-import ../rules/rescue { Options, Rescue }
+import ../rules/rescue { Choice, Options, Plan, Rescue }
 import ../rules/rides { Ride }
 import ../rules/route
 import ../rules/trip { relief_call_out_minutes }
@@ -34,7 +34,7 @@ pub view RescuePanel() {
 }
 
 view Proposal(offer: Offer, options: Options) {
-  <p class="method">{method(offer.rescue, options, proposal.only_relief)}</p>
+  <p class="method">{method(offer.rescue, options, proposal.choice)}</p>
   <p
     class="result"
     class.safe={offer.outcome.fans_late == 0}
@@ -42,15 +42,14 @@ view Proposal(offer: Offer, options: Options) {
   >
     {consequence(offer.outcome)}
   </p>
-  <label>
-    <input
-      type="checkbox"
-      checked={proposal.only_relief}
-      disabled={options.only_relief is none}
-      on.change={proposal.use_only_relief(checked)}
-    />
-    "Use only relief buses"
-  </label>
+  if options.seats_first is not none {
+    <Alternative choice={:seats_first} label="Use spare seats first"/>
+  }
+  <Alternative
+    choice={:only_relief}
+    label="Use only relief buses"
+    disabled={options.only_relief is none}
+  />
   if options.only_relief is none {
     <small class="muted limit">
       "That would take the night over its {most_relief_buses} relief buses."
@@ -60,20 +59,37 @@ view Proposal(offer: Offer, options: Options) {
   <Rides all={offer.rides}/>
 }
 
-fn method(chosen: Rescue, options: Options, only_relief: Bool) -> Text {
+view Alternative(choice: Choice, label: Str, disabled: Bool = false) {
+  <label>
+    <input
+      type="checkbox"
+      checked={proposal.choice == choice}
+      disabled={disabled}
+      on.change={proposal.choose(if checked { choice } else { :proposed })}
+    />
+    {label}
+  </label>
+}
+
+fn method(chosen: Rescue, options: Options, choice: Choice) -> Text {
   if chosen.relief.is_empty() { return "The buses behind have room for every family, whole." }
 
   towns = words.list(Set.of(chosen.relief).map(route.name))
   hired = chosen.relief.size.with_noun("relief bus", "relief buses")
   call_out = "{hired} can leave {towns} in {relief_call_out_minutes} min."
-  if only_relief { return call_out }
+  match (choice, options.seats_first) {
+    (:only_relief, _) => call_out
+    (:proposed, some(without)) => "{call_out} {reason_to_hire(options.proposed, without)}"
+    else => "No room was found behind for every family. {call_out}"
+  }
+}
 
-  without = options.seats_first else return "No room was found behind for every family. {call_out}"
-  extra = chosen.relief.size - without.hires()
-  which = if without.hires() > 0 { "{extra} of them" } else if extra == 1 { "It" } else { "They" }
-  (verb, them) = if extra == 1 { ("is", "it") } else { ("are", "them") }
+fn reason_to_hire(proposed: Plan, without: Plan) -> Text {
+  extra = proposed.hires() - without.hires()
+  (they, are, them) = if extra == 1 { ("It", "is", "it") } else { ("They", "are", "them") }
+  which = if without.hires() == 0 { "{they}" } else { "{extra} of them" }
   late = without.fans_late.with_noun("fan", "fans")
-  "{call_out} {which} {verb} hired to keep fans on time: {late} would be late without {them}."
+  "{which} {are} hired to keep fans on time: {late} would be late without {them}."
 }
 
 fn consequence(outcome: Outcome) -> Text {

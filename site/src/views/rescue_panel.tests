@@ -187,11 +187,78 @@ test "a relief bus is hired if spare seats would make fans miss the escort" {
   expect tab.is_visible("444 of 444")
 }
 
+test "she can still use the spare seats, and sees what that would cost" {
+  tab = open_tab("/")
+  break_bus_6_before_a_later_escort(tab)
+  pickups = css(".lane:has(.offered) .lane-number")
+  expect tab.texts(pickups).is_empty()
+  tab.click("Use spare seats first")
+  expect tab.texts(pickups) == ["7", "8", "9", "10", "11", "12"]
+  expect tab.texts(css(".method")) == ["The buses behind have room for every family, whole."]
+  expect tab.is_visible("Bus 12 would miss the escort, with 40 fans. The last bus is in at 08:38.")
+  tab.click("Send this rescue")
+  expect tab.texts(css(".verdict dd"))[..2].join(", ") == "404 of 444, 08:38"
+  expect tab.count(css(".lane")) == 12
+}
+
+test "the two choices exclude each other, and last for one rescue" {
+  choices: List<Text> = ["Use spare seats first", "Use only relief buses"]
+  last = each(0, 1)
+  tab = open_tab("/")
+  break_bus_6_before_a_later_escort(tab)
+  tab.click(choices[1 - last])
+  tab.click(choices[last])
+  expect choices.map(choice => tab.is_checked(choice)) == [last == 0, last == 1]
+  tab.click("Send this rescue")
+  tab.click("Undo")
+  expect choices.map(choice => tab.is_checked(choice)) == [false, false]
+}
+
+test "a choice of spare seats gives way once the proposal hires nothing extra" {
+  tab = open_tab("/")
+  break_bus_6_before_a_later_escort(tab)
+  tab.click("Use spare seats first")
+  tab.type("Time", "120")
+  expect not tab.is_visible("Use spare seats first")
+  expect tab.texts(css(".ride strong")) == ["Bus 13 (relief)"]
+  expect tab.has_text(css(".method"), "No room was found behind")
+}
+
+test "a relief bus is hired if it saves some fans, though not all" {
+  tab = open_tab("/")
+  tab.type("Time", "505")
+  tab.click("Bus 10")
+  tab.click("Break it down")
+  expect tab.texts(css(".method")) == [
+    "1 relief bus can leave Extrema in 45 min. It is hired to keep fans on time: 172 fans would be late without it.",
+  ]
+  expect tab.has_text(css(".result"), "with 150 fans.")
+  tab.click("Use spare seats first")
+  expect tab.has_text(css(".result"), "with 172 fans.")
+}
+
+test "if there's no room for some, the panel says which hires are only for time" {
+  tab = open_tab("/")
+  tab.type("Time", "355")
+  for bus in ["Bus 4", "Bus 6"] {
+    tab.click(bus)
+    tab.click("Break it down")
+  }
+
+  expect tab.texts(css(".method")) == [
+    "2 relief buses can leave Três Corações in 45 min. 1 of them is hired to keep fans on time: 121 fans would be late without it.",
+  ]
+  tab.click("Use spare seats first")
+  expect tab.has_text(css(".method"), "No room was found behind for every family. 1 relief bus")
+  expect tab.has_text(css(".result"), "with 121 fans.")
+}
+
 test "nothing is hired if a relief bus would leave as many fans late" {
   tab = open_tab("/")
   tab.type("Time", "200")
   tab.click("Bus 3")
   tab.click("Break it down")
+  expect not tab.is_visible("Use spare seats first")
   tab.click("Use only relief buses")
   expect tab.has_text(css(".result"), "with 74 fans.")
   tab.click("Use only relief buses")
