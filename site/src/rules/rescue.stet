@@ -20,16 +20,28 @@ pub fn Rescue.carry_out(self, edit trip: Trip) {
   for transfer in @transfers { _ = trip.send_for(transfer.family, transfer.bus) }
 }
 
-// The page proposes a rescue each time that the clock is moved, so the search for a better one is
+// The page proposes a rescue each time that the clock is moved, so each search for a better one is
 // bounded. A plan takes a forecast for each point where fans are waiting, and one more to time it.
 const most_forecasts = 60
 
 // A rescue that's being worked out, and the trip as it would leave it. It asks nothing of the buses
-// in `passed_over`.
-type Draft { trip: Trip, passed_over: List<Size> = [], rescue: Rescue = Rescue {} }
+// in `passed_over`, and sends a relief bus to each point in `hires_first` before it looks for
+// seats.
+type Draft {
+  trip: Trip,
+  passed_over: List<Size> = [],
+  hires_first: List<Int> = [],
+  rescue: Rescue = Rescue {},
+  hired_for: List<Int> = [],  // The point that each of the rescue's relief buses goes to.
+}
 
 // A finished draft, and how it ends.
-pub type Plan { pub readonly rescue: Rescue, pub readonly fans_late: Int, passed_over: List<Size> }
+pub type Plan {
+  pub readonly rescue: Rescue,
+  pub readonly fans_late: Int,
+  passed_over: List<Size>,
+  hired_for: List<Int>,
+}
 
 pub fn Plan.hires(self) -> Int { @rescue.relief.size }
 
@@ -60,28 +72,36 @@ pub fn Options.get(self, choice: Choice) -> Plan? {
 // `relief_left` is how many more relief buses the night may hire.
 pub fn propose(trip: Trip, now: Int, escort: Size, relief_left: Int) -> Options {
   by_relief = Draft { trip }.finish(now, escort, only_relief: true)
-  shared = share_out(trip, now, escort)
+  (shared, tried) = share_out(trip, now, escort)
 
   // This uses the spare seats of the buses behind, and only hires if somebody doesn't fit.
   is_relief_better = by_relief.hires() <= shared.hires() and by_relief.fans_late < shared.fans_late
   seats_first = if is_relief_better { by_relief } else { shared }
-  choose(seats_first, by_relief, relief_left)
+  mixed = if seats_first.fans_late > 0 { hire_fewer(trip, now, escort, by_relief) } else { [] }
+  choose(seats_first, by_relief, tried + mixed, relief_left)
 }
 
 // The fewest fans late comes first, and then the fewest relief buses.
-fn choose(seats_first: Plan, only_relief: Plan, relief_left: Int) -> Options {
+fn choose(seats_first: Plan, only_relief: Plan, others: [Plan], relief_left: Int) -> Options {
   claim result.proposed.is_as_good_as(seats_first)
   claim only_relief.hires() > relief_left or result.proposed.is_as_good_as(only_relief)
+  claim every other in others {
+    other.hires() > relief_left or result.proposed.is_as_good_as(other)
+  }
+
+  claim result.proposed == seats_first or result.proposed.hires() <= relief_left
   claim result.proposed == seats_first
-    or (result.proposed == only_relief and only_relief.hires() <= relief_left)
+    or result.proposed == only_relief
+    or others.has(result.proposed)
   claim result.seats_first
     == if result.proposed.hires() > seats_first.hires() { some(seats_first) } else { none }
   claim result.only_relief
     == if only_relief.hires() <= relief_left { some(only_relief) } else { none }
 
-  can_hire = only_relief.hires() <= relief_left
-  proposed = if can_hire and only_relief.cost() < seats_first.cost() {
-    only_relief
+  within_limit = ([only_relief] + others).filter(plan => plan.hires() <= relief_left)
+  proposed = if within_limit.min_by(plan => plan.cost()) is some(best)
+      and best.cost() < seats_first.cost() {
+    best
   } else {
     seats_first
   }
@@ -89,7 +109,7 @@ fn choose(seats_first: Plan, only_relief: Plan, relief_left: Int) -> Options {
   Options {
     proposed,
     seats_first: if proposed.hires() > seats_first.hires() { seats_first } else { none },
-    only_relief: if can_hire { only_relief } else { none },
+    only_relief: if only_relief.hires() <= relief_left { only_relief } else { none },
   }
 }
 
@@ -102,9 +122,10 @@ spec fn Plan.is_as_good_as(self, other: Plan) -> Bool {
 
 // A pickup can lose a bus its bay, or keep it in one that another needs, so only timing a plan
 // shows who is late. While anyone is, each round passes over the bus that is best done without.
-fn share_out(trip: Trip, now: Int, escort: Size) -> Plan {
+// This returns the best plan that hires no more, and all that were timed on the way.
+fn share_out(trip: Trip, now: Int, escort: Size) -> (Plan, List<Plan>) {
   var best = Draft { trip }.finish(now, escort)
-  var latest = copy best, tries_left = most_forecasts / (stranded_points(trip).size + 1)
+  var latest = copy best, tried = List<Plan>(), tries_left = most_tries(trip)
   while best.fans_late > 0 {
     var others = List<Plan>()
     for bus in Set.of(latest.rescue.transfers.map(transfer => transfer.bus)) {
@@ -113,13 +134,36 @@ fn share_out(trip: Trip, now: Int, escort: Size) -> Plan {
       others.push(Draft { trip, passed_over: latest.passed_over + [bus] }.finish(now, escort))
     }
 
+    tried.extend(others)
     latest =
       others.filter(plan => plan.hires() <= best.hires()).min_by(plan => plan.fans_late) else break
     if latest.fans_late < best.fans_late { best = latest }
   }
 
-  best
+  (best, tried)
 }
+
+// Some of the stranded may need a relief bus to be in time, and not others. So each round uses the
+// spare seats in place of the hire that is best done without. This returns all that it timed.
+fn hire_fewer(trip: Trip, now: Int, escort: Size, by_relief: Plan) -> List<Plan> {
+  var kept = copy by_relief.hired_for, tried = List<Plan>(), tries_left = most_tries(trip)
+  while kept.size > 1 {
+    var others = List<(List<Int>, Plan)>()
+    for hire, point in kept {
+      if kept.find(point) != hire or tries_left == 0 { continue }
+      tries_left -= 1
+      hires_first = kept[..hire] + kept[hire + 1..]
+      others.push((hires_first, Draft { trip, hires_first }.finish(now, escort)))
+    }
+
+    tried.append(others.map(((_, plan)) => plan))
+    kept = others.min_by(((_, plan)) => plan.cost())?.0 else break
+  }
+
+  tried
+}
+
+fn most_tries(trip: Trip) -> Int { most_forecasts / (stranded_points(trip).size + 1) }
 
 // The fans furthest back have the fewest buses to choose from, so they choose first.
 fn stranded_points(trip: Trip) -> Set<Int> {
@@ -129,6 +173,7 @@ fn stranded_points(trip: Trip) -> Set<Int> {
 
 fn Draft.finish(take self, now: Int, escort: Size, only_relief: Bool = false) -> Plan {
   for point in stranded_points(@trip) {
+    for _ in 0..@hires_first.count(other => other == point) { @hire_relief(point) }
     if not only_relief { @use_spare_seats(point, now, escort) }
     while not @waiting_at(point).is_empty() { @hire_relief(point) }
   }
@@ -138,7 +183,7 @@ fn Draft.finish(take self, now: Int, escort: Size, only_relief: Bool = false) ->
     if journey.minutes_late(escort) > 0 { fans_late += seats - @trip.manifest.spare(bus) }
   }
 
-  Plan { rescue: @rescue, passed_over: @passed_over, fans_late }
+  Plan { rescue: @rescue, fans_late, passed_over: @passed_over, hired_for: @hired_for }
 }
 
 fn Draft.use_spare_seats(edit self, point: Int, now: Int, escort: Size) {
@@ -160,6 +205,7 @@ fn Draft.hire_relief(edit self, point: Int) {
   town = route.stop_before(point)
   @trip.hire_relief(town)
   @rescue.relief.push(town)
+  @hired_for.push(point)
   @add(@pack(point, [@trip.buses.size - 1]))
 }
 

@@ -1,3 +1,4 @@
+import ./club
 import ./outcome { Outcome }
 import ./rehearsal { Event, play }
 import ./samples { caravan }
@@ -132,4 +133,61 @@ test "a rescue gets as many fans to the escort as a relief bus alone would" (
 
   missing = fans_missing(trip, proposal(trip, now, escort), escort - now)
   expect missing <= fans_missing(trip, alone, escort - now)
+}
+
+fn club_with_breakdowns(fans_per_bus: club.FansPerBus, now: Int, buses: [Size]) -> Trip {
+  var trip = club.line_up(club.bookings(fans_per_bus))
+  samples.run(edit trip, now)
+  for bus in buses { rehearsal.apply(edit trip, :break_down(bus)) }
+  trip
+}
+
+// The fans who would miss the escort, and the buses hired, for the proposal and the two choices.
+fn costs(trip: Trip, now: Int, escort: Size, relief_left: Int = 50) -> List<(Int, Int)?> {
+  options = propose(trip, now, escort, relief_left)
+  Choice.all.map(choice => {
+    options.get(choice).map(plan => (fans_missing(trip, plan.rescue, escort - now), plan.hires()))
+  })
+}
+
+test "of two breakdowns, only the one that needs it gets a relief bus" {
+  trip = club_with_breakdowns(37, 458, [3, 11])
+  expect costs(trip, 458, 640) == [some((0, 1)), none, some((0, 2))]
+}
+
+test "three buses that break down at one stop don't get three relief buses if one does as well" {
+  trip = club_with_breakdowns(30, 198, [1, 2, 3])
+  expect costs(trip, 198, 600) == [some((118, 1)), some((151, 0)), some((118, 3))]
+  expect costs(trip, 198, 600, relief_left: 1) == [some((118, 1)), some((151, 0)), none]
+  expect costs(trip, 198, 600, relief_left: 0) == [some((151, 0)), none, none]
+}
+
+type ClubBus = Int where 0 <= it < club.bus_count
+type FewHires = Int where 0 <= it <= 3
+type ClubEscort = Int where 600 <= it <= 660
+
+test "each rescue on offer seats everyone, and none ends better than the proposal" (
+  fans_per_bus: club.FansPerBus,
+  broken: [ClubBus; 3],
+  now: Minute,
+  escort: ClubEscort,
+  relief_left: FewHires,
+) {
+  set_time_limit(240s)
+  start = club.line_up(club.bookings(fans_per_bus))
+  events = broken.map(bus => Event { minute: now, change: :break_down(bus) })
+  options = propose(play(start, events, escort).at(now), now, escort, relief_left)
+  var ends = List<(Int, Int)>()
+  for choice in Choice.all {
+    plan = options.get(choice) else continue
+    sent = Event { minute: now, change: :rescue(plan.rescue) }
+    outcome = Outcome(play(start, events + [sent], escort), escort)
+    expect outcome.fans_stranded == 0
+    ends.push((outcome.fans_late, plan.rescue.relief.size))
+
+    // The panel quotes the search's own count for this one.
+    if choice == :seats_first { expect plan.fans_late == outcome.fans_late }
+  }
+
+  expect ends.first() == ends.min()
 }

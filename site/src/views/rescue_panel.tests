@@ -232,6 +232,10 @@ test "a relief bus is hired if it saves some fans, though not all" {
   expect tab.texts(css(".method")) == [
     "1 relief bus can leave Extrema in 45 min. It is hired to keep fans on time: 172 fans would be late without it.",
   ]
+
+  // Some go by the buses that have time to stop, which beats sending them all by the relief bus.
+  expect tab.has_text(css(".result"), "with 137 fans.")
+  tab.click("Use only relief buses")
   expect tab.has_text(css(".result"), "with 150 fans.")
   tab.click("Use spare seats first")
   expect tab.has_text(css(".result"), "with 172 fans.")
