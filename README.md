@@ -8,17 +8,11 @@ written in Stet, whose pages are experimental.
     stet test           # some of the tests need Chromium
     stet prove
 
-## Questions for the owner
-
-- **Should the page hire a relief bus when the fans would fit behind, but some would then be late?** It doesn't, since the brief asks for spare places. With the escort at 08:20 and no plan, break Bus 6 down at 22:40: the proposal says that 40 fans would be late, and *Use only relief buses* gets everyone in.
-- **Should it ask before it drops her work?** *Start over*, new tickets and a change in the past all drop events at once. Undo brings them back, but not after a reload or a change in another tab.
-- **Are 500 changes and 50 relief buses a night enough?** The brief has no limit. At either one, stranded fans may get no rescue until she undoes something or winds back.
-
 ## Using it
 
 - **Play** the night, or drag the clock to any minute. With no plan, the stops overflow and three buses are late.
 - **Stagger the rests** spreads them over the stops, and may send the slowest buses first. To move a rest by hand, press its cell under *Safe departures*.
-- Pick a bus on the road, and **hold it** or **break it down**. The page finds seats on the buses behind, offers a relief bus for whoever doesn't fit, and says how the night would end before you send the rescue.
+- Pick a bus on the road, and **hold it** or **break it down**. The page finds seats on the buses behind, hires a relief bus if someone wouldn't fit or would be late, and says how the night would end before you send the rescue. **Use spare seats first** and **Use only relief buses** show another rescue in its place.
 - The tabs have the latest safe departure of each bus from each stop, a chart of the bays, and where every passenger is.
 - **Set up** changes the hours and the tickets sold. The rehearsal is saved in the browser, and a change can be undone until the page is reloaded.
 
@@ -29,7 +23,8 @@ The proofs cover every minute of any rehearsal, as `play` works it out for the p
 | Rule | Proved | Only tested |
 |-|-|-|
 | Every passenger is on one bus or at one known stop. | A family has exactly one place, which is a stop or a bus that exists. Every minute has all the families that set out. | That every ticket sold becomes a passenger. |
-| Only the stranded move. | A family only leaves a stop or a broken bus, for a place that's no further back and under 1½ km on. A bus can be sent for a stranded family with no ride just when it's under way, has the seats and hasn't gone by. The night never ends with a family still waiting for a bus that was sent. | That a proposed rescue has a seat for everyone, and gets them to the meeting point. That it leaves no more fans late than its relief bus alone would, or than another bus would that could take a single stranded family. |
+| Only the stranded move. | A family only leaves a stop or a broken bus, for a place that's no further back and under 1½ km on. A bus can be sent for a stranded family with no ride just when it's under way, has the seats and hasn't gone by. The night never ends with a family still waiting for a bus that was sent. | That a proposed rescue has a seat for everyone, and gets them to the meeting point. |
+| The escort comes before the cost of a relief bus. | By the search's count of who is late, no rescue on offer beats the proposal, and it only hires more than *Use spare seats first* if that saves somebody. Of the plans that it's chosen from and the night can hire for, it has the fewest late, and then the fewest relief buses. | That the search counts the late as the forecast does, and is told how many relief buses are left. Which plans it tries, and that no other bus would do better for a single stranded family. That the panel shows and sends the rescue that she chose. |
 | No bus is overfilled. | No bus has more people than seats, counting those that it has promised to pick up. | That there are 44 seats. |
 | A transfer never splits a family. | Passengers have no place apart from their family's, and no family ever changes size. | |
 | No plan skips a driver's rest. | Whatever its orders, no bus moves for over 4 hours without standing still for 30 minutes on end. The searches never time a plan as quicker than its driving and its required rests. | That a hold or a pickup doesn't count as that rest, and where each rest is taken. |
@@ -37,7 +32,7 @@ The proofs cover every minute of any rehearsal, as `play` works it out for the p
 | The forecast's times are the night's. | An arrival is the first minute that the bus is in. Each stop that it leaves has a minute when it pulled out, and the latest safe departure for the bus as it was then. Each fan is counted once, and as on time just when their bus is working and in by the escort. | When a bus reaches each stop, when its rest ends, and the forecast's other figures. The times are compared with a timetable that's worked out another way. |
 | The latest safe departure is safe. | A bus that leaves by then makes the escort, whatever happens to the others, unless a later change names that bus. That holds in the searches' forecasts too. | That a minute later isn't safe, so that the time isn't needlessly early. |
 
-**Where the proofs stop.** The choice of rests and of rescuers, which events the page passes to `play`,
+**Where the proofs stop.** The searches for rests and for rescuers, which events the page passes to `play`,
 and all that it draws are only tested. So is that a breakdown, a hold or a new plan takes effect at all.
 Both searches can miss a better plan. The claims take the table of towns, and a bus's own account of its
 position, activity and spare seats, as given. They say nothing about a call that panics or never ends.
@@ -53,10 +48,12 @@ added to. The rescue search panics if the trip refuses one of its transfers.
 - "Safe" allows for every later rest overflowing. So a bus can leave later than is safe, and still be forecast on time.
 - Fans stay on a bus that breaks down on the road, and get off one that breaks down at a stop. A broken bus gives up its bay. No bus turns back.
 - A relief bus can always be hired from the last town, and leaves it after 45 minutes.
-- A rescue uses the spare seats behind if it can, even when a relief bus would make fewer fans late. Of the plans that it tries with no more relief buses, it proposes the one with the fewest fans late.
+- Missing the escort is worse than hiring a bus. Of the rescues that it tries, the page proposes the one with the fewest fans late, and then the fewest relief buses. That may use both a relief bus and spare seats.
+- When a bus is hired only to keep fans on time, the panel says so, and how many would be late without it. *Use spare seats first* is then offered, which only hires if somebody doesn't fit. It and *Use only relief buses* exclude each other, and last for one rescue. At a minute when her choice isn't on offer, she gets the proposal.
+- No bus is hired to save time if it would take the night over its relief buses, and *Use only relief buses* is disabled if it would.
 - A bus that arrives in the escort's own minute is on time.
 - The forecast uses only what has happened by the minute on the clock. A change made in the past drops the events after it.
-- A night has at most 500 changes and 50 relief buses, so that it opens in seconds. The page refuses one more.
+- A night has at most 500 changes and 50 relief buses, so that it opens in seconds. The page refuses one more, so at either limit stranded fans may get no rescue until she undoes something or winds back.
 - A saved rehearsal gives way to a fresh one, with a notice, if it's damaged, is over those limits, has events out of order or past three days, or orders a bus to wait over a day or rest at more than 8 stops.
 
 ## The code
