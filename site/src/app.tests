@@ -127,3 +127,16 @@ test "the page survives being used at random" {
   set_time_limit(120s)
   open_tab("/").run_random_steps(60)
 }
+
+test "Redo stops the clock at the breakdown, while the buses behind can still help" {
+  tab = open_tab("/")
+  tab.type("Time", "60")
+  tab.click("Bus 6")
+  tab.click("Break it down")
+  tab.click("Undo")
+  tab.click("Play")
+  wait(1s)
+  tab.click("Redo")
+  wait(3s)
+  expect tab.texts(css(".clock")) == ["22:40"] and tab.is_visible("Send this rescue")
+}
