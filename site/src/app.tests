@@ -140,3 +140,39 @@ test "Redo stops the clock at the breakdown, while the buses behind can still he
   wait(3s)
   expect tab.texts(css(".clock")) == ["22:40"] and tab.is_visible("Send this rescue")
 }
+
+test "every control that takes the clock to a minute leaves it there" {
+  set_time_limit(120s)
+  tab = open_tab("/")
+  tab.set_frame_rate(4)
+  for minute in ["30", "60"] {
+    tab.type("Time", minute)
+    tab.click("Hold it 15 min")
+  }
+
+  // There's now a hold at 22:10 to undo, and one at 22:40 to redo.
+  tab.click("Undo")
+  tab.click("Play")
+  wait(1s)
+  (control, is_key, time) = each(
+    ("Undo", false, "22:10"),
+    ("control+z", true, "22:10"),
+    ("Redo", false, "22:40"),
+    ("control+shift+z", true, "22:40"),
+    ("22:10 Bus 1 held 15 min", false, "22:10"),
+    ("Start over", false, "21:40"),
+  )
+  if is_key { tab.press(control) } else { tab.click(control) }
+  wait(3s)
+  expect tab.texts(css(".clock")) == [time] and tab.is_visible("Play")
+}
+
+test "with nothing to undo or redo, the key leaves the clock running" {
+  tab = open_tab("/")
+  tab.click("Slow")
+  tab.click("Play")
+  wait(1s)
+  tab.press(each("control+z", "control+shift+z"))
+  wait(4.1s)
+  expect tab.texts(css(".clock")) == ["22:00"] and tab.is_visible("Pause")
+}
