@@ -53,6 +53,7 @@ added to. The rescue search panics if the trip refuses one of its transfers.
 - No bus is hired to save time if it would take the night over its relief buses, and *Use only relief buses* is disabled if it would.
 - A bus that arrives in the escort's own minute is on time.
 - The forecast uses only what has happened by the minute on the clock. A change made in the past drops the events after it.
+- Undo and Redo pause the clock at the minute that they restore. With nothing to undo or redo, their keys do nothing.
 - A night has at most 500 changes and 50 relief buses, so that it opens in seconds. The page refuses one more, so at either limit stranded fans may get no rescue until she undoes something or winds back.
 - A saved rehearsal gives way to a fresh one, with a notice, if it's damaged, is over those limits, has events out of order or past three days, or orders a bus to wait over a day or rest at more than 8 stops.
 

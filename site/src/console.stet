@@ -2,6 +2,7 @@
 import storage
 import extra/undo
 import widgets/toasts
+import ./playback
 import ./rules/club
 import ./rules/outcome { Outcome }
 import ./rules/rehearsal { Change, Event, Rehearsal, most_events, most_relief_buses }
@@ -107,7 +108,9 @@ pub fn step_forward() {
 
 fn snapshot() -> Snapshot { Snapshot { rehearsal: @saved.value, minute: @now } }
 
+// The clock stops, or the buses behind would go by a breakdown that has just come back.
 fn restore(state: Snapshot) {
+  playback.pause()
   @saved.set(state.rehearsal)
   @cursor = state.minute
 }
