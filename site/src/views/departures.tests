@@ -1,4 +1,4 @@
-import test_tabs { css, open_tab }
+import test_tabs { BoundingBox, css, open_tab }
 
 with test_tabs
 
@@ -109,4 +109,15 @@ test "the table has a bus rest until it leaves just when the chart does" {
   tab.click("Rest stops")
   rests_until_then = tab.count(css("[aria-label='Bus 2, 00:42 to {leaves}']")) == 1
   expect saying == if rests_until_then { "rests to" } else { "leaves" }
+}
+
+fn right_edge(box: BoundingBox) -> F64 { box.x + box.width }
+
+test "on the first screen, the Arrives column shows whole" {
+  tab = open_tab("/")
+  tab.resize(1280, 800)
+  cells = tab.bounding_boxes(css("th:last-child, td:last-child"))
+  edge = right_edge(tab.bounding_box(css(".departures")))
+  expect cells.size == 13
+  for cell in cells { expect right_edge(cell) <= edge }
 }
