@@ -121,3 +121,26 @@ test "on the first screen, the Arrives column shows whole" {
   expect cells.size == 13
   for cell in cells { expect right_edge(cell) <= edge }
 }
+
+test "on a desktop, the whole table shows, whatever is in it" {
+  set_time_limit(120s)
+  tab = open_tab("/")
+
+  // A scroll bar takes up to 17 from a window that's 1280 wide.
+  tab.resize(each(1280, 1263), 800)
+
+  // The first escort puts a warning mark in every cell, and the last in none.
+  (escort, marks) = each((5, 96), (12, 0))
+  tab.store(:local, "rehearsal", `{"setup":{"escort":` + "{(24 + escort) * 60}" + "}}")
+  expect tab.count(css(".departure svg")) == marks
+  expect not tab.overflows_horizontally(css(".departures"))
+
+  // "broken" is wider than a time, and "rests to" is the longest thing that a bus does at a stop.
+  for stop in 1..=7 {
+    cell = css("[data-cell='2-{stop}'][aria-pressed=false]")
+    if tab.count(cell) == 1 { tab.click(cell) }
+  }
+
+  tab.click("Break it down")
+  expect tab.is_visible("broken") and not tab.overflows_horizontally(css(".departures"))
+}
