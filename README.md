@@ -52,7 +52,8 @@ added to. The rescue search panics if the trip refuses one of its transfers.
 - When a bus is hired only to keep fans on time, the panel says so, and how many would be late without it. *Use spare seats first* is then offered, which only hires if somebody doesn't fit. It and *Use only relief buses* exclude each other, and last for one rescue. At a minute when her choice isn't on offer, she gets the proposal.
 - No bus is hired to save time if it would take the night over its relief buses, and *Use only relief buses* is disabled if it would.
 - A bus that arrives in the escort's own minute is on time.
-- The forecast uses only what has happened by the minute on the clock. A change made in the past drops the events after it.
+- The forecast uses only what has happened by the minute on the clock.
+- *Start over* and new tickets drop every event, and a change made in the past drops those after it. The page doesn't ask first, but a notice says how many went, if any did. Undo brings them back until the page is reloaded, or another tab changes the rehearsal.
 - Undo and Redo pause the clock at the minute that they restore. With nothing to undo or redo, their keys do nothing.
 - A night has at most 500 changes and 50 relief buses, so that it opens in seconds. The page refuses one more, so at either limit stranded fans may get no rescue until she undoes something or winds back.
 - A saved rehearsal gives way to a fresh one, with a notice, if it's damaged, is over those limits, has events out of order or past three days, or orders a bus to wait over a day or rest at more than 8 stops.

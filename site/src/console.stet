@@ -81,16 +81,29 @@ pub fn make(change: Change) -> ignorable Bool {
 }
 
 pub fn start_over() {
-  @history.record(snapshot())
+  before = snapshot()
+  @history.record(before)
   @saved.change(it => it.events.clear())
   @cursor = 0
+  report_dropped(before)
 }
 
 pub fn set_up(chosen: club.Setup) {
   if chosen == @setup { return }
-  @history.record(snapshot())
+  before = snapshot()
+  @history.record(before)
   if chosen.fans_per_bus != @fans_per_bus { @cursor = 0 }
   @saved.change(it => it.set_up(chosen))
+  report_dropped(before)
+}
+
+fn report_dropped(before: Snapshot) {
+  count = before.rehearsal.events.size - @events.size
+  if count == 0 { return }
+
+  dropped = count.with_noun("event was", "events were")
+  them = if count == 1 { "it" } else { "them" }
+  toasts.show("{dropped} dropped. Undo brings {them} back until the page is reloaded.")
 }
 
 pub live can_undo = @history.can_undo()

@@ -1,4 +1,4 @@
-import test_tabs { css, open_tab }
+import test_tabs { BrowserTab, css, open_tab }
 import ../rules/club
 
 test "the log leads back to each event, and starting over can be undone" with test_tabs {
@@ -32,4 +32,38 @@ test "the log says what each change of plan and each rescue was" with test_tabs 
     "21:40 Bus 1 broke down",
     "21:40 Rescue sent for {families} families",
   ]
+}
+
+fn apply_setup(tab: BrowserTab, slider: Str, value: Int) {
+  tab.click("Set up")
+  tab.type(slider, "{value}")
+  tab.click("Apply")
+}
+
+test "Start over and new tickets say how many events went, and Undo brings them back"
+    with test_tabs {
+  set_time_limit(120s)
+  tab = open_tab("/")
+  tab.click("Stagger the rests")
+  tab.type("Time", "60")
+  tab.click("Bus 6")
+  tab.click("Hold it 15 min")
+
+  // An event that's ahead of the clock counts too.
+  tab.type("Time", each("60", "30"))
+  if each(true, false) { tab.click("Start over") } else { apply_setup(tab, "Tickets", 40) }
+  expect tab.is_visible("2 events were dropped. Undo brings them back until the page is reloaded.")
+  expect tab.count(css(".entry")) == 0
+  tab.click("Undo")
+  expect tab.texts(css(".entry")) == ["21:40 New plans for 12 buses", "22:40 Bus 6 held 15 min"]
+}
+
+test "there's only a notice if an event went" with test_tabs {
+  tab = open_tab("/")
+  apply_setup(tab, "Tickets", 40)
+  tab.click("Hold it 15 min")
+  apply_setup(tab, "Escort", (24 + 9) * 60)
+  expect tab.count(css(".entry")) == 1 and not tab.screen().contains("dropped")
+  tab.click("Start over")
+  expect tab.is_visible("1 event was dropped. Undo brings it back until the page is reloaded.")
 }
