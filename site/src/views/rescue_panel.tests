@@ -185,6 +185,7 @@ test "a relief bus is hired if spare seats would make fans miss the escort" {
   ]
   tab.click("Send this rescue")
   expect tab.is_visible("444 of 444")
+  expect tab.texts(css(".summary p")) == ["The rescue gets everyone in on time."]
 }
 
 test "she can still use the spare seats, and sees what that would cost" {

@@ -56,7 +56,14 @@ fn headline(outcome: Outcome, is_over: Bool) -> Text {
 fn advice(outcome: Outcome, is_over: Bool) -> Text {
   if outcome.fans_stranded > 0 { return "They stay where they are until you send a rescue." }
   if is_over { return "Wind the clock back to try the night another way." }
-  if outcome.fans_late == 0 { return "Play the night, then pick a bus and break it down." }
+  if outcome.fans_late == 0 {
+    if console.trip.buses.any(bus => bus.is_broken) {
+      return "The rescue gets everyone in on time."
+    }
+
+    return "Play the night, then pick a bus and break it down."
+  }
+
   if outcome.overflows > 0 {
     return "When a stop has no bay free, a half-hour rest takes an hour."
   }

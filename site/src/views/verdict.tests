@@ -59,3 +59,35 @@ test "Undo can't erase what another tab has done" {
   second.click("Stagger the rests")
   expect first.is_visible("7 min") and first.is_disabled("Undo")
 }
+
+test "between a rescue and the end of the night, she's told that it gets everyone in" {
+  tab = open_tab("/")
+  advice = css(".summary p")
+  tab.click("Stagger the rests")
+  tab.type("Time", "60")
+  tab.click("Bus 8")
+  tab.click("Break it down")
+  expect tab.texts(advice) == ["They stay where they are until you send a rescue."]
+  tab.click("Send this rescue")
+  expect tab.texts(advice) == ["The rescue gets everyone in on time."]
+
+  // The last bus is in at 07:08, which is minute 568.
+  for (minute, expected) in [
+    (59, "Play the night, then pick a bus and break it down."),
+    (567, "The rescue gets everyone in on time."),
+    (568, "Wind the clock back to try the night another way."),
+  ] {
+    tab.type("Time", "{minute}")
+    expect tab.texts(advice) == [expected]
+  }
+}
+
+test "a rescue that leaves fans late isn't said to get everyone in" {
+  tab = open_tab("/")
+  tab.type("Time", "200")
+  tab.click("Bus 3")
+  tab.click("Break it down")
+  tab.click("Send this rescue")
+  expect tab.texts(css(".summary p"))
+    == ["When a stop has no bay free, a half-hour rest takes an hour."]
+}
