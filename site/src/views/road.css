@@ -40,8 +40,8 @@ text { fill: var(--ink); font-size: 11px; text-anchor: middle }
 .beam { fill: none }
 .driving .beam { fill: #fff3b026 }
 .windows { stroke: #1c2b52; stroke-width: 4; stroke-dasharray: 4 1 }
-.wheels { stroke: #050912; stroke-width: 5; stroke-linecap: round }
-.coach text { fill: var(--night); font-size: 9.5px; font-weight: 700 }
+.wheels { stroke: #050912; stroke-width: 4; stroke-linecap: round }
+.coach text { fill: var(--night); font-size: 15px; font-weight: 700 }
 .coach.broken text { fill: var(--ink) }
 
 .deadlines { fill: var(--chosen); text-anchor: start }

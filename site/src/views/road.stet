@@ -135,10 +135,10 @@ view Lane(id: Size, bus: Bus, journey: Journey) {
 view Coach(id: Size, bus: Bus) {
   <g class="coach {bus.activity().name}" style.translate="{x_of(bus.position())}px">
     <path class="beam" d="M0 1l26-6v12L0 4z"/>
-    <path class="body" d="M-34-7H-4q4 0 4 6v6H-36V-5q0-2 2-2"/>
-    <path class="windows" d="M-20-3H-1"/>
-    <path class="wheels" d="M-28 6h0M-7 6h0"/>
-    <text x="-28" y="2.5">"{id + 1}"</text>
+    <path class="body" d="M-42-8.5H-4q4 0 4 6V7H-44V-6.5q0-2 2-2"/>
+    <path class="windows" d="M-20-4H-1"/>
+    <path class="wheels" d="M-35 8h0M-8 8h0"/>
+    <text x="-32.5" y="4.3">"{id + 1}"</text>
   </g>
 }
 

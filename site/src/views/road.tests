@@ -37,3 +37,17 @@ test "a bus that breaks down in a bay frees it for the next one in" {
   tab.click("Bus 5")
   expect tab.is_visible("Resting at Perdões, 30 min to go")
 }
+
+test "at 1280 wide, each bus's number is large, and clear of its windows" {
+  tab = open_tab("/")
+  tab.resize(1280, 800)
+  bodies = tab.bounding_boxes(css(".coach .body"))
+  windows = tab.bounding_boxes(css(".coach .windows"))
+  numbers = tab.bounding_boxes(css(".coach text"))
+  expect numbers.size == 12
+  for bus, number in numbers {
+    // That's a line of 12 px text.
+    expect number.height >= 13.0
+    expect bodies[bus].x <= number.x and number.x + number.width <= windows[bus].x
+  }
+}
