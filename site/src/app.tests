@@ -176,3 +176,13 @@ test "with nothing to undo or redo, the key leaves the clock running" {
   wait(4.1s)
   expect tab.texts(css(".clock")) == ["22:00"] and tab.is_visible("Pause")
 }
+
+test "the closed Keyboard panel has as much space around its title as another panel has above" {
+  tab = open_tab("/")
+  tab.resize(1280, 800)
+  (other, title) = ("[aria-label='Selected bus']", "[aria-label='Selected bus'] h2")
+  space = tab.bounding_box(css(title)).y - tab.bounding_box(css(other)).y
+
+  // The rest is the title's one line of 14 px text.
+  expect 14.0 <= tab.bounding_box(css("details")).height - 2.0 * space <= 22.0
+}
