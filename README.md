@@ -34,8 +34,9 @@ The proofs cover every minute of any rehearsal, as `play` works it out for the p
 
 **Where the proofs stop.** The searches for rests and for rescuers, which events the page passes to `play`,
 and all that it draws are only tested. So is that a breakdown, a hold or a new plan takes effect at all.
-Both searches can miss a better plan. The claims take the table of towns, and a bus's own account of its
-position, activity and spare seats, as given. They say nothing about a call that panics or never ends.
+Both searches are bounded, and can miss a better plan, such as one that hires fewer buses for several
+breakdowns. The claims take the table of towns, and a bus's own account of its position, activity and
+spare seats, as given. They say nothing about a call that panics or never ends.
 
 **Checked at run time.** A rehearsal is checked against the limits below each time that it's read or
 added to. The rescue search panics if the trip refuses one of its transfers.

@@ -51,7 +51,7 @@ view Proposal(offer: Offer, options: Options) {
     disabled={options.only_relief is none}
   />
   if options.only_relief is none {
-    <small class="muted limit">
+    <small class="muted">
       "That would take the night over its {most_relief_buses} relief buses."
     </small>
   }
