@@ -14,7 +14,8 @@ written in Stet, whose pages are experimental.
 - **Stagger the rests** spreads them over the stops, and may send the slowest buses first. To move a rest by hand, press its cell under *Safe departures*.
 - Pick a bus on the road, and **hold it** or **break it down**. The page finds seats on the buses behind, hires a relief bus if someone wouldn't fit or would be late, and says how the night would end before you send the rescue. **Use spare seats first** and **Use only relief buses** show another rescue in its place.
 - The tabs have the latest safe departure of each bus from each stop, a chart of the bays, and where every passenger is.
-- **Set up** changes the hours and the tickets sold. The rehearsal is saved in the browser, and a change can be undone until the page is reloaded.
+- **Set up** changes the hours and the tickets sold, or takes the club's own passenger list, from a CSV file or pasted rows. The rehearsal is saved in the browser, and a change can be undone until the page is reloaded.
+- **Download the list**, on the Passengers tab, gives everybody with their booked bus. **Print bus sheets** shows a page for each bus's captain, as things stand at the minute on the clock.
 
 ## The rules
 
@@ -41,9 +42,23 @@ spare seats, as given. They say nothing about a call that panics or never ends.
 **Checked at run time.** A rehearsal is checked against the limits below each time that it's read or
 added to. The rescue search panics if the trip refuses one of its transfers.
 
+## The passenger list
+
+- The first row that isn't blank names the columns, in any order or case: name, family and bus, or nome, família and ônibus. Only name is required. If two columns have one meaning, the first counts.
+- That row also decides whether cells are separated by commas, semicolons or tabs. If it has just one cell, a comma or a semicolon is part of a name. Cells may be quoted. Other columns, blank rows, a byte order mark and spaces around a cell are ignored.
+- Each further row is one passenger, even if names repeat. Rows with the same family, ignoring case, are one family, spelled as in its first row. A blank family travels alone. The bus is 1 to 12, or blank.
+- If any member names a bus, the whole family rides it. The others are seated largest first, ties in the list's order, each on the bus with the most free seats, ties to the lowest number.
+- A faulty list changes nothing. The page shows every row with a blank name, a bad bus or a second bus for its family, numbered as in a spreadsheet. A row that has only a phone number, say, has a blank name. Reading stops at a row whose quotes can't be made out.
+- Once the rows are sound, a list is still refused if it has no passengers or over 528, over 44 booked on one bus, or a family that the seating rule can't place. So is one with no name column, and a file that isn't UTF-8.
+- Applying a list starts the night over, even if it's the list that's in use. So does *Use made-up passengers*, once it's applied. The list survives a reload, *Start over* and new hours.
+- All twelve buses go, and an empty one can rescue. A bus that ends the night empty doesn't count in the headline, the rescue's forecast, "Last bus in" or "First to last", though it takes a bay and its overflows count. If an empty bus breaks down, the page speaks of no rescue.
+- Staggering counts late fans, and not late buses.
+- The download is UTF-8 with a byte order mark, and has semicolons, as a spreadsheet in Brazil expects. A cell that a spreadsheet would run or change gets a ' in front, which loading takes off.
+- Each bus's sheet, a relief bus's too, starts a new A4 page. It has the stops that the bus has yet to leave, a box for everybody aboard, and its pickups to come. Fans standing at stops go on one last sheet. In the minute that a bus pulls out, it has yet to leave, and a pickup's time is when the fans are aboard.
+
 ## What the brief left open
 
-- The towns are real. The distances are rounded, and the bays, speeds and people are made up. The roster and the route can't be edited on the page.
+- The towns are real. The distances are rounded, and the bays and speeds are made up, as are the people until a list is loaded. The route can't be edited on the page.
 - A bus has one driver, who rests 30 minutes for every 4 hours. Without a plan, that's at the last stop within reach. A hold or a pickup never counts as rest.
 - A rest takes 60 minutes if the stop has no bay free when the bus pulls in. A pickup takes 8.
 - "Safe" allows for every later rest overflowing. So a bus can leave later than is safe, and still be forecast on time.
@@ -54,7 +69,7 @@ added to. The rescue search panics if the trip refuses one of its transfers.
 - No bus is hired to save time if it would take the night over its relief buses, and *Use only relief buses* is disabled if it would.
 - A bus that arrives in the escort's own minute is on time.
 - The forecast uses only what has happened by the minute on the clock.
-- *Start over* and new tickets drop every event, and a change made in the past drops those after it. The page doesn't ask first, but a notice says how many went, if any did. Undo brings them back until the page is reloaded, or another tab changes the rehearsal.
+- *Start over*, new tickets and a new list drop every event, and a change made in the past drops those after it. The page doesn't ask first, but a notice says how many went, if any did. Undo brings them back until the page is reloaded, or another tab changes the rehearsal.
 - Undo and Redo pause the clock at the minute that they restore. With nothing to undo or redo, their keys do nothing.
 - A night has at most 500 changes and 50 relief buses, so that it opens in seconds. The page refuses one more, so at either limit stranded fans may get no rescue until she undoes something or winds back.
 - A saved rehearsal gives way to a fresh one, with a notice, if it's damaged, is over those limits, has events out of order or past three days, or orders a bus to wait over a day or rest at more than 8 stops.
