@@ -8,6 +8,8 @@ import ./route { Speed }
 import ./trip { Trip }
 
 pub const bus_count = 12
+pub type ClubBus = Int where 0 <= it < bus_count
+
 const minutes_between_buses = 3
 const speeds: List<Speed> = [71, 73, 72, 73, 72, 69, 70, 68, 71, 69, 70, 68]
 
@@ -50,11 +52,19 @@ pub Setup is Json
 // Everywhere else, a time is the number of minutes since the first bus left.
 pub fn Setup.escort_minute(self) -> Size { @escort - @start }
 
-// A booking has the same place in its list as its family has in the manifest.
+// A booking has the same place in its list as its family has in the manifest. A fan who travels
+// alone may have no surname.
 pub data Booking { surname: Text, members: List<Text>, bus: Size }
 
 pub fn Booking.name(self) -> Text {
-  if @members is [only] { "{only} {@surname}" } else { "{@surname} family" }
+  [only] = @members else return "{@surname} family"
+
+  // The club's own list may have the surname in the name already.
+  if only.ends_with(@surname) { only } else { "{only} {@surname}" }
+}
+
+pub fn booked_on(booked: [Booking], bus: Int) -> Int {
+  booked.sum(booking => if booking.bus == bus { booking.members.size } else { 0 })
 }
 
 pub fn bookings(fans_per_bus: FansPerBus) -> List<Booking> {
@@ -95,4 +105,9 @@ test "every ticket is on a bus, under a name of its own" {
   booked = bookings(fans_per_bus)
   expect line_up(booked).manifest.fans() == bus_count * fans_per_bus
   expect Set.of(booked.map(booking => booking.name())).size == booked.size
+}
+
+test "a lone fan's surname is given once, if there is one" {
+  (name, surname) = each(("Ana", "Silva"), ("Ana Silva", "Silva"), ("Ana Silva", ""))
+  expect Booking { surname, members: [name], bus: 0 }.name() == "Ana Silva"
 }
