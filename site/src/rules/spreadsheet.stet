@@ -1,0 +1,89 @@
+// The passenger list as a spreadsheet has it: a CSV file, or rows that were copied from one.
+import csv
+import unicode
+import ./club { Booking, ClubBus }
+import ./seating { BusCell, Fault, Refusal, Row }
+
+table Column | portuguese: Str {
+  name       | "nome"
+  family     | "família"
+  bus        | "ônibus"
+}
+
+// The tab comes first, so that a list with one column keeps the commas in its names.
+const separators: List<csv.Separator> = ['\t', ';', ',']
+
+pub fn read(text: Str) -> List<Booking> {
+  separator = separators.max_by(tried => columns_named(text, tried)) else panic("there are three")
+  (lines, broken_row) = split(text, separator)
+  header = lines.first()?.cells else []
+  if Column.name.place_in(header) is none {
+    fail Refusal {
+      faults: [
+        if lines.is_empty() and broken_row is some(row) {
+          :unreadable(row)
+        } else {
+          :no_name_column
+        },
+      ],
+    }
+  }
+
+  places = Column.all.map(column => column.place_in(header))
+  rows = lines[1..].map(line => Row {
+    number: line.number,
+    name: line.cell(places[Int(Column.name)]),
+    family: line.cell(places[Int(Column.family)]),
+    bus: read_bus(line.cell(places[Int(Column.bus)])),
+  })
+
+  if broken_row is some(row) {
+    fail Refusal { faults: seating.faulty_rows(rows) + [Fault.unreadable(row)] }
+  }
+
+  seating.book(rows)
+}
+
+// A heading may have another separator in it, so each is judged by the columns that it finds.
+fn columns_named(text: Str, separator: csv.Separator) -> (Bool, Int) {
+  header = split(text, separator, most_lines: 1).0.first()?.cells else []
+  (
+    Column.name.place_in(header) is not none,
+    Column.all.count(column => column.place_in(header) is not none),
+  )
+}
+
+fn Column.place_in(self, header: [Text]) -> Size? {
+  header.map(cell => unicode.name_key(cell)).find_where(key => key == @name or key == @portuguese)
+}
+
+fn read_bus(cell: Str) -> BusCell {
+  if cell.is_empty() { return :blank }
+  if cell.bytes.parse_digits(10) is some(number) and ClubBus.of(number - 1) is some(bus) {
+    :bus(bus)
+  } else {
+    :bad(cell)
+  }
+}
+
+data Line { number: Int, cells: List<Text> }
+
+// A row may leave off its last cells.
+fn Line.cell(self, place: Size?) -> Text { @cells.get(place else return "") else "" }
+
+// The rows that aren't blank, and the number of a row that can't be read, which ends them.
+fn split(text: Str, separator: csv.Separator, most_lines: Int? = none) -> (List<Line>, Int?) {
+  strict =
+    csv.repair(text, separator, csv.Leniency { quotes: :allow_stray, trim_around_quotes: true })
+  var reader = csv.reader(strict, separator), lines = List<Line>()
+  while lines.size != most_lines {
+    has_row = reader.next() catch _ { return (lines, reader.row_number) }
+    if not has_row { break }
+    cells: List<Text> = reader.row.map(cell => "{unicode.trim(cell)}")
+    if cells.any(cell => not cell.is_empty()) {
+      lines.push(Line { number: reader.row_number, cells })
+    }
+  }
+
+  (lines, none)
+}

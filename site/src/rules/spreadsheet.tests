@@ -1,0 +1,56 @@
+import ./samples { short_list }
+
+fn faults_of(text: Str) -> List<Fault> {
+  _ = read(text) catch refusal { return refusal.faults }
+  []
+}
+
+fn names_in(text: Str) -> List<Text> { read(text).flat_map(booking => booking.members) }
+
+test "the short list has five families, whatever ends its lines" {
+  text = each("", "\u{feff}") + short_list.replace("\n", each("\n", "\r\n", "\r"))
+  expect read(text) == [
+    Booking { surname: "Silva", members: ["Ana", "Caio"], bus: 2 },
+    Booking { surname: "", members: ["Bruno"], bus: 1 },
+    Booking { surname: "Conceição", members: ["Ana", "Davi", "Elisa"], bus: 0 },
+    Booking { surname: "", members: ["Ana; a prima"], bus: 3 },
+    Booking { surname: "", members: ["Bruno"], bus: 4 },
+  ]
+}
+
+test "the first row gives the separator and the columns, in any order, case or language" {
+  text = each(
+    "name,family,bus\nAna,Silva,7",
+    "BUS\tFamily\t Name \n7\tSilva\tAna",
+    "O\u{302}NIBUS;Rua, nº, bairro, cidade, CEP;\"nome\";FAMÍLIA\n07;A, 1;\u{a0}Ana ; \"Silva\" ",
+    "name,\"a;b;c;d;e\",family,bus,name\nAna,,Silva,7,Bia,more",
+    "\n;;\nname;family;bus\n\n \nAna;Silva;7\n;;\n",
+  )
+  expect read(text) == [Booking { surname: "Silva", members: ["Ana"], bus: 6 }]
+}
+
+test "a name keeps its commas and its quotes" {
+  expect names_in("Nome\nSilva, Ana\n\"Dias, Bia\"\nCaio; o primo")
+    == ["Silva, Ana", "Dias, Bia", "Caio; o primo"]
+  expect names_in("name,bus\nJosé \"Zé\" Dias\n\"Tico\" Lima,\n\"Rui \"\"R\"\"\"")
+    == ["José \"Zé\" Dias", "\"Tico\" Lima", "Rui \"R\""]
+}
+
+test "a list needs a name column, and a passenger" {
+  expect faults_of(each("", "Ana,Silva,1", "family;bus\nSilva;1")) == [:no_name_column]
+  expect faults_of("name,bus\n,\n") == [:no_passengers]
+}
+
+test "a bus is a whole number from 1 to 12" {
+  cell = each("0", "13", "-1", "1.5", "1 2", "x", "99999999999999999999")
+  expect faults_of("name,bus\nAna,1\nBia,12\nCaio,{cell}") == [:no_such_bus(4, cell)]
+}
+
+test "a row's number counts blank rows, but not the lines inside a cell" {
+  expect faults_of("\nname,notes\nAna,\"one\ntwo\"\n\n,\n,555") == [:no_name(6)]
+}
+
+test "a quote that's left open is a fault, and swallows no rows" {
+  expect faults_of("name,bus\n,1\n\"Ana,1\nBia,2") == [:no_name(2), :unreadable(3)]
+  expect faults_of("\"name,bus\nAna,1") == [:unreadable(1)]
+}
