@@ -29,7 +29,8 @@ pub live events = @saved.value.events
 pub live escort = @setup.escort_minute()
 
 live fans_per_bus = @setup.fans_per_bus
-pub live bookings = club.bookings(@fans_per_bus)
+live own_list = @setup.own_list
+pub live bookings: List<club.Booking> = @own_list else club.bookings(@fans_per_bus)
 live line_up = club.line_up(@bookings)
 
 // The forecast uses only what has happened by now, so winding back shows what was known then.
@@ -92,7 +93,7 @@ pub fn set_up(chosen: club.Setup) {
   if chosen == @setup { return }
   before = snapshot()
   @history.record(before)
-  if chosen.fans_per_bus != @fans_per_bus { @cursor = 0 }
+  if not chosen.has_same_crowd(@setup) { @cursor = 0 }
   @saved.change(it => it.set_up(chosen))
   report_dropped(before)
 }

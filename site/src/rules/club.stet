@@ -1,5 +1,5 @@
-// The club's twelve buses and the fans who have booked them. The people are made up, and are the
-// same each time for the same number of tickets.
+// The club's twelve buses and the fans who have booked them. Until she loads the club's own list,
+// the people are made up, and are the same each time for the same number of tickets.
 import json { Json }
 import random
 import ./bus { Bus }
@@ -45,6 +45,7 @@ pub data Setup {
   start: StartTime = 21 * 60 + 40,
   escort: EscortTime = (24 + 8) * 60,
   fans_per_bus: FansPerBus = 37,
+  own_list: PassengerList? = none,  // If there is one, it takes the place of the made-up fans.
 }
 
 pub Setup is Json
@@ -52,9 +53,22 @@ pub Setup is Json
 // Everywhere else, a time is the number of minutes since the first bus left.
 pub fn Setup.escort_minute(self) -> Size { @escort - @start }
 
+pub fn Setup.has_same_crowd(self, other: Setup) -> Bool {
+  @own_list == other.own_list and (@own_list is not none or @fans_per_bus == other.fans_per_bus)
+}
+
 // A booking has the same place in its list as its family has in the manifest. A fan who travels
 // alone may have no surname.
 pub data Booking { surname: Text, members: List<Text>, bus: Size }
+pub Booking is Json
+
+pub type PassengerList = List<Booking> where can_set_out(it)
+
+fn can_set_out(booked: [Booking]) -> Bool {
+  not booked.is_empty()
+    and booked.all(booking => booking.members.size > 0 and booking.bus < bus_count)
+    and List.filled_by(bus_count, bus => booked_on(booked, bus)).all(load => load <= seats)
+}
 
 pub fn Booking.name(self) -> Text {
   [only] = @members else return "{@surname} family"

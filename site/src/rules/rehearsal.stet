@@ -88,7 +88,7 @@ pub fn Rehearsal.add(edit self, event: Event) -> ignorable Bool {
 
 // A rescue names families, so the events can't outlast a change in who is coming.
 pub fn Rehearsal.set_up(edit self, setup: Setup) {
-  if setup.fans_per_bus != @setup.fans_per_bus { @events.clear() }
+  if not setup.has_same_crowd(@setup) { @events.clear() }
   @setup = setup
 }
 

@@ -1,5 +1,6 @@
 import ./outcome { Outcome }
 import ./samples { caravan }
+import ./spreadsheet
 
 test "an outcome counts each fan once" {
   events = [Event { minute: 30, change: :break_down(0) }, Event { minute: 30, change: :hold(2) }]
@@ -127,4 +128,42 @@ test "whatever has gone wrong, a rescue gets every fan to the meeting point" (
   }
 
   expect delivered == 12 * fans_per_bus
+}
+
+fn saved_with_list(bookings: Str) -> Text { `{"setup":{"own_list":[` + bookings + "]}}" }
+
+fn saved_family(fans: Int, bus: Int) -> Text {
+  json.encode(club.Booking { surname: "Silva", members: List<Text>.filled(fans, "Ana"), bus })
+}
+
+test "a saved list is only read if the buses can carry it" {
+  expect from_saved(saved_with_list("{saved_family(43, 11)},{saved_family(1, 11)}")) is not none
+  damaged = each(
+    "",
+    saved_family(0, 0),
+    saved_family(1, 12),
+    "{saved_family(43, 11)},{saved_family(2, 11)}",
+  )
+  expect from_saved(saved_with_list(damaged)) is none
+}
+
+test "a rehearsal that was saved before there were lists opens as it did" {
+  text = `{"setup":{"start":1200,"escort":1900,"fans_per_bus":40},"events":[{"minute":5,"change":{"hold":0}}]}`
+  expect from_saved(text) == Rehearsal {
+    setup: Setup { start: 1200, escort: 1900, fans_per_bus: 40, own_list: none },
+    events: [Event { minute: 5, change: :hold(0) }],
+  }
+}
+
+test "the events outlast new hours, but not a new list or the made-up fans coming back" {
+  listed = Setup { own_list: spreadsheet.read(samples.short_list) }
+  (next, events_left) = each(
+    (Setup { ..listed, escort: 2000 }, 1),
+    (Setup { ..listed, fans_per_bus: 40 }, 1),
+    (Setup { own_list: spreadsheet.read("name\nAna") }, 0),
+    (Setup {}, 0),
+  )
+  var rehearsal = Rehearsal { setup: listed, events: [Event { minute: 5, change: :hold(0) }] }
+  rehearsal.set_up(next)
+  expect rehearsal.events.size == events_left and rehearsal.setup == next
 }

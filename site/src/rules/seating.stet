@@ -1,6 +1,6 @@
 // Turns the rows of the club's own list into bookings. A list is taken whole or not at all.
 import unicode
-import ./club { Booking, ClubBus, booked_on, bus_count }
+import ./club { Booking, ClubBus, PassengerList, bus_count }
 import ./manifest { seats }
 
 pub const most_passengers = bus_count * seats
@@ -27,7 +27,7 @@ pub type Fault =
 pub data Refusal { faults: List<Fault> }
 
 // The bookings are in the order of each family's first row.
-pub fn book(rows: [Row]) -> List<Booking> {
+pub fn book(rows: [Row]) -> PassengerList {
   faults = faulty_rows(rows)
   if not faults.is_empty() { fail Refusal { faults } }
   if rows.is_empty() { fail Refusal { faults: [:no_passengers] } }

@@ -1,7 +1,7 @@
 // The passenger list as a spreadsheet has it: a CSV file, or rows that were copied from one.
 import csv
 import unicode
-import ./club { Booking, ClubBus }
+import ./club { Booking, ClubBus, PassengerList }
 import ./seating { BusCell, Fault, Refusal, Row }
 
 table Column | portuguese: Str {
@@ -13,7 +13,7 @@ table Column | portuguese: Str {
 // The tab comes first, so that a list with one column keeps the commas in its names.
 const separators: List<csv.Separator> = ['\t', ';', ',']
 
-pub fn read(text: Str) -> List<Booking> {
+pub fn read(text: Str) -> PassengerList {
   separator = separators.max_by(tried => columns_named(text, tried)) else panic("there are three")
   (lines, broken_row) = split(text, separator)
   header = lines.first()?.cells else []

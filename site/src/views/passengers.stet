@@ -6,14 +6,15 @@ import ../rules/manifest { Family }
 import ../rules/route
 import ../words
 
-data Row { surname: Text, members: Text, size: Int, place: Text, status: Text }
+data Row { id: Int, surname: Text, members: Text, size: Int, place: Text, status: Text }
 Row is fields.Fields
 
 fn row_of(id: Size) -> Row {
   family = console.trip.manifest.families[id]
   booking = console.bookings[id]
   Row {
-    surname: booking.surname,
+    id,
+    surname: if booking.surname.is_empty() { booking.name() } else { booking.surname },
     members: booking.members.join(", "),
     size: family.size,
     place: match family.place {
@@ -44,7 +45,7 @@ pub view Passengers() {
     data_table.column("place", "Where", filter: true),
     data_table.column("status", "Status", filter: true),
   ]
-  live table = data_table.table(@rows, row => row.surname, @columns, default_sort: "surname")
+  live table = data_table.table(@rows, row => "{row.id}", @columns, default_sort: "surname")
 
   <p class="head-count muted">
     "Head count at {console.time(console.now)}: {@on_buses} on buses and {@at_stops} at stops."

@@ -1,5 +1,9 @@
+import json
 import test_tabs { css, open_tab, role, wait }
 import ../rules/club
+import ../rules/rehearsal { Rehearsal }
+import ../rules/samples
+import ../rules/spreadsheet
 
 test "a family can be followed from its bus, to a stop, to another bus" with test_tabs {
   booking = club.bookings(37).first_where(first => first.members.size > 2) else panic("no family")
@@ -22,4 +26,18 @@ test "a family can be followed from its bus, to a stop, to another bus" with tes
   tab.type("Time", "{190 + 45 + 8}")
   expect tab.texts(css("td")) == who + ["Bus 13", "Moved from Bus 1"]
   expect tab.is_visible("Head count at 01:43: 444 on buses and 0 at stops.")
+}
+
+test "lone fans are listed under their own names, even if they share one" with test_tabs {
+  tab = open_tab("/")
+  setup = club.Setup { own_list: spreadsheet.read(samples.short_list) }
+  tab.store(:local, "rehearsal", json.encode(Rehearsal { setup }))
+  tab.click("Passengers")
+  expect tab.texts(css("td")).chunks(5).map(row => row.join(" | ")) == [
+    "Ana; a prima | Ana; a prima | 1 | Bus 4 | As booked",
+    "Bruno | Bruno | 1 | Bus 2 | As booked",
+    "Bruno | Bruno | 1 | Bus 5 | As booked",
+    "Conceição | Ana, Davi, Elisa | 3 | Bus 1 | As booked",
+    "Silva | Ana, Caio | 2 | Bus 3 | As booked",
+  ]
 }
