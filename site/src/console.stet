@@ -89,12 +89,13 @@ pub fn start_over() {
   report_dropped(before)
 }
 
-pub fn set_up(chosen: club.Setup) {
-  if chosen == @setup { return }
+// A list that she has just loaded starts the night over, even if it's the one in use.
+pub fn set_up(chosen: club.Setup, is_list_loaded: Bool = false) {
+  if chosen == @setup and not is_list_loaded { return }
   before = snapshot()
   @history.record(before)
-  if not chosen.has_same_crowd(@setup) { @cursor = 0 }
-  @saved.change(it => it.set_up(chosen))
+  if is_list_loaded or not chosen.has_same_crowd(@setup) { @cursor = 0 }
+  @saved.change(it => if is_list_loaded { it = Rehearsal { setup: chosen } } else { it.set_up(chosen) })
   report_dropped(before)
 }
 

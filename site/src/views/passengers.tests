@@ -4,6 +4,7 @@ import ../rules/club
 import ../rules/rehearsal { Rehearsal }
 import ../rules/samples
 import ../rules/spreadsheet
+import ./steps
 
 test "a family can be followed from its bus, to a stop, to another bus" with test_tabs {
   booking = club.bookings(37).first_where(first => first.members.size > 2) else panic("no family")
@@ -32,12 +33,5 @@ test "lone fans are listed under their own names, even if they share one" with t
   tab = open_tab("/")
   setup = club.Setup { own_list: spreadsheet.read(samples.short_list) }
   tab.store(:local, "rehearsal", json.encode(Rehearsal { setup }))
-  tab.click("Passengers")
-  expect tab.texts(css("td")).chunks(5).map(row => row.join(" | ")) == [
-    "Ana; a prima | Ana; a prima | 1 | Bus 4 | As booked",
-    "Bruno | Bruno | 1 | Bus 2 | As booked",
-    "Bruno | Bruno | 1 | Bus 5 | As booked",
-    "Conceição | Ana, Davi, Elisa | 3 | Bus 1 | As booked",
-    "Silva | Ana, Caio | 2 | Bus 3 | As booked",
-  ]
+  expect steps.passenger_rows(tab) == steps.short_list_rows
 }

@@ -4,6 +4,7 @@ import ../console
 import ../rules/club { EscortTime, FansPerBus, Setup, StartTime, bus_count }
 import ../rules/manifest { seats }
 import ../words
+import ./list_field { Draft, ListField }
 
 pub view SetupDialog(on.close) {
   // A slider follows the saved setup until she moves it, since another tab may change that.
@@ -14,58 +15,102 @@ pub view SetupDialog(on.close) {
   live escort: EscortTime = @moved_escort else console.setup.escort
   live fans_per_bus: FansPerBus = @moved_fans else console.setup.fans_per_bus
 
+  var draft = Draft {}
+  var wants_made_up = false
+  live reading = @draft.read()
+  live kept_list = if @wants_made_up { none } else { console.setup.own_list }
+
+  fn use_made_up() {
+    (@wants_made_up, @draft) = (true, Draft {})
+    Window.focus("tickets")
+  }
+
   fn apply() {
-    console.set_up(Setup { start: @start, escort: @escort, fans_per_bus: @fans_per_bus })
+    chosen = Setup {
+      start: @start,
+      escort: @escort,
+      fans_per_bus: @fans_per_bus,
+      own_list: @kept_list,
+    }
+
+    match @reading {
+      :nothing => console.set_up(chosen)
+      :ready(list) => console.set_up(Setup { ..chosen, own_list: list }, is_list_loaded: true)
+      :refused(_) => return
+    }
+
     on.close()
   }
 
-  <dialog.Dialog aria-label="The trip" on.close={on.close()}>
+  <dialog.Dialog class="setup" aria-label="The trip" on.close={on.close()}>
     <form on.submit={apply()}>
       <h2>"The trip"</h2>
-      <label>
-        <span>"The first bus leaves at " <strong>{words.clock(@start)}</strong></span>
-        <input
-          type="range"
-          aria-label="First bus"
-          aria-valuetext={words.clock(@start)}
-          min={club.earliest_start}
-          max={club.latest_start}
-          step="5"
-          value={@start}
-          on.input={@moved_start = value}
-        />
-      </label>
-      <label>
-        <span>"The escort leaves at " <strong>{words.clock(@escort)}</strong></span>
-        <input
-          type="range"
-          aria-label="Escort"
-          aria-valuetext={words.clock(@escort)}
-          min={club.earliest_escort}
-          max={club.latest_escort}
-          step="5"
-          value={@escort}
-          on.input={@moved_escort = value}
-        />
-      </label>
-      <label>
-        <span>
-          <strong>"{@fans_per_bus * bus_count}"</strong> " tickets are sold, of {seats * bus_count}"
-        </span>
-        <input
-          type="range"
-          aria-label="Tickets"
-          aria-valuetext="{@fans_per_bus * bus_count}"
-          min={club.fewest_per_bus}
-          max={seats}
-          value={@fans_per_bus}
-          on.input={@moved_fans = value}
-        />
-        <small>"Changing the tickets brings different families, so the night starts over."</small>
-      </label>
+      <div class="columns">
+        <div class="stack">
+          <label>
+            <span>"The first bus leaves at " <strong>{words.clock(@start)}</strong></span>
+            <input
+              type="range"
+              aria-label="First bus"
+              aria-valuetext={words.clock(@start)}
+              min={club.earliest_start}
+              max={club.latest_start}
+              step="5"
+              value={@start}
+              on.input={@moved_start = value}
+            />
+          </label>
+          <label>
+            <span>"The escort leaves at " <strong>{words.clock(@escort)}</strong></span>
+            <input
+              type="range"
+              aria-label="Escort"
+              aria-valuetext={words.clock(@escort)}
+              min={club.earliest_escort}
+              max={club.latest_escort}
+              step="5"
+              value={@escort}
+              on.input={@moved_escort = value}
+            />
+          </label>
+          if @kept_list is some(list) {
+            fans = list.sum(booking => booking.members.size)
+            <div class="row">
+              <p>
+                "Your list of "
+                <strong>{fans.with_noun("passenger", "passengers")}</strong>
+                " is in use."
+              </p>
+              <button type="button" on.click={use_made_up()}>
+                "Use made-up passengers"
+              </button>
+            </div>
+          } else {
+            <label>
+              <span>
+                <strong>"{@fans_per_bus * bus_count}"</strong>
+                " tickets are sold, of {seats * bus_count}"
+              </span>
+              <input
+                type="range"
+                id="tickets"
+                aria-label="Tickets"
+                aria-valuetext="{@fans_per_bus * bus_count}"
+                min={club.fewest_per_bus}
+                max={seats}
+                disabled={@reading != :nothing}
+                value={@fans_per_bus}
+                on.input={@moved_fans = value}
+              />
+              <small>"Changing the tickets brings different families, so the night starts over."</small>
+            </label>
+          }
+        </div>
+        <ListField draft={edit @draft} reading={@reading}/>
+      </div>
       <footer>
         <button type="button" on.click={on.close()}>"Cancel"</button>
-        <button class="primary">"Apply"</button>
+        <button class="primary" disabled={@reading is :refused(_)}>"Apply"</button>
       </footer>
     </form>
   </dialog.Dialog>

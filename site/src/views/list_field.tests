@@ -1,0 +1,158 @@
+import test_tabs { BrowserTab, css, open_tab, wait }
+import ../rules/samples { short_list }
+import ./steps { apply_list, open_file, passenger_rows, paste_list, short_list_rows }
+
+with test_tabs
+
+const one_dropped = "1 event was dropped. Undo brings it back until the page is reloaded."
+
+fn faults(tab: BrowserTab) -> List<Text> { tab.texts(css(".faults li")) }
+
+fn loads(tab: BrowserTab) -> Text { tab.texts(css(".loads dd")).join(" ") }
+
+test "a pasted list shows its loads, and once applied outlasts a reload, Start over and new hours" {
+  set_time_limit(120s)
+  tab = open_tab("/")
+  paste_list(tab, short_list)
+  expect tab.texts(css(".total strong")) == ["8 passengers"]
+  expect loads(tab) == "3 1 2 1 1 0 0 0 0 0 0 0" and tab.is_visible("330 of 444")
+  tab.click("Apply")
+  expect passenger_rows(tab) == short_list_rows
+
+  tab.click("Hold it 15 min")
+  tab.click("Set up")
+  tab.type("Escort", "{(24 + 9) * 60}")
+  tab.click("Apply")
+  expect tab.count(css(".entry")) == 1
+  tab.click("Start over")
+  tab.reload()
+  expect passenger_rows(tab) == short_list_rows and tab.is_visible("8 of 8")
+}
+
+test "a faulty list changes nothing, and a sound one in its place can be undone" {
+  faulty = "name,family,bus\nAna,Silva,1\n,Costa,2\nCaio,Silva,2\nDavi,,13"
+  tab = open_tab("/")
+  tab.click("Bus 6")
+  tab.click("Hold it 15 min")
+  before = tab.stored(:local, "rehearsal")
+  paste_list(tab, faulty)
+  expect faults(tab) == [
+    "Row 3 has no name.",
+    "Row 4 puts Silva on a second bus. An earlier row has them on Bus 1.",
+    "Row 5 has no such bus: “13”. A bus is 1 to 12, or blank.",
+  ]
+  expect tab.is_disabled("Apply") and tab.value("Passenger list") == faulty
+  expect tab.stored(:local, "rehearsal") == before and tab.has_text(css(".verdict"), "of 444")
+
+  tab.type("Passenger list", short_list)
+  tab.click("Apply")
+  expect tab.is_visible(one_dropped) and tab.is_visible("8 of 8")
+  tab.click("Undo")
+  expect tab.has_text(css(".verdict"), "of 444")
+  expect tab.texts(css(".entry")) == ["21:40 Bus 6 held 15 min"]
+}
+
+fn families_of_five(count: Int) -> Text {
+  "name,family\n" + List.filled_by(count * 5, fan => "Fan {fan},F{fan / 5 + 1}\n").join("")
+}
+
+test "a file can fill every seat" {
+  set_time_limit(120s)
+  tab = open_tab("/")
+  tab.click("Set up")
+  open_file(tab, families_of_five(96) + "Lone fan,\n".repeat(48))
+  expect tab.texts(css(".loads dd")) == List<Text>.filled(12, "44")
+  tab.click("Apply")
+  expect tab.is_visible("396 of 528")
+  for family in ["F1", "F13"] {
+    expect tab.count(css(".seat.booked[data-tip='{family} family']")) == 5
+  }
+}
+
+test "a file that's refused says why, and can't be applied" {
+  set_time_limit(120s)
+  tab = open_tab("/")
+  tab.click("Set up")
+  files: List<(Text, Text)> = [
+    (families_of_five(97), "No bus has 5 seats left for the F97 family."),
+    ("name,bus\n" + "Ana,2\n".repeat(45), "Bus 2 has 45 booked, and seats 44."),
+    ("name\n" + "Ana\n".repeat(529), "The list has 529 passengers, and the buses seat 528."),
+    ("name,bus\n", "The list has no passengers."),
+    ("", "list.csv is empty, so it has no passengers."),
+    ("Ana,Silva,1", "The first row has no column called name or nome."),
+    (
+      "name\n\"Ana\nBia",
+      "Row 2 has a stray quote or line break, so it and the rows after it can't be read.",
+    ),
+  ]
+  for (contents, fault) in files {
+    open_file(tab, contents)
+    expect faults(tab) == [fault] and tab.is_disabled("Apply")
+  }
+
+  tab.click("Clear")
+  tab.click("Apply")
+  expect tab.is_visible("330 of 444") and tab.is_disabled("Undo")
+}
+
+test "a file that isn't UTF-8 is refused, and leaves what she had pasted" {
+  tab = open_tab("/")
+  paste_list(tab, "name\nAna")
+  open_file(tab, concat(["nome\nJo", [u8(0xe3)], "o"]))
+  expect faults(tab) == [
+    "list.csv couldn't be read as UTF-8 text. Open it in your spreadsheet, and paste its rows here.",
+  ]
+  expect tab.is_disabled("Apply") and tab.value("Passenger list") == "name\nAna"
+  tab.type("Passenger list", "nome\nJoão")
+  expect faults(tab).is_empty() and loads(tab) == "1 0 0 0 0 0 0 0 0 0 0 0"
+}
+
+test "the list that's in use starts the night over if it's loaded again" {
+  tab = open_tab("/")
+  apply_list(tab, short_list)
+  tab.type("Time", "60")
+  tab.click("Hold it 15 min")
+  apply_list(tab, short_list)
+  expect tab.is_visible(one_dropped) and tab.texts(css(".clock")) == ["21:40"]
+}
+
+test "Use made-up passengers takes the slider's place, and switches back once it's applied" {
+  set_time_limit(120s)
+  tab = open_tab("/")
+  apply_list(tab, short_list)
+  tab.type("Time", "60")
+  tab.click("Hold it 15 min")
+  for button in ["Cancel", "Apply"] {
+    expect tab.is_visible("8 of 8")
+    tab.click("Set up")
+    expect tab.count(css("#tickets")) == 0
+    tab.click("Use made-up passengers")
+    expect tab.is_focused("Tickets") and not tab.is_visible("Use made-up passengers")
+    tab.click(button)
+  }
+
+  expect tab.is_visible("330 of 444") and tab.is_visible(one_dropped)
+  expect tab.texts(css(".clock")) == ["21:40"]
+  tab.click("Undo")
+  expect tab.is_visible("8 of 8") and tab.count(css(".entry")) == 1
+}
+
+test "a form that was left open keeps the list that another tab has loaded, and its night" {
+  set_time_limit(120s)
+  (first, second) = (open_tab("/"), open_tab("/"))
+  first.click("Set up")
+  first.type("Tickets", "40")
+  apply_list(second, short_list)
+  second.click("Hold it 15 min")
+  first.type("Escort", "{(24 + 9) * 60}")
+  first.click("Apply")
+  expect second.is_visible("8 of 8") and second.count(css(".entry")) == 1
+}
+
+test "the loads and Apply show without scrolling, on a small laptop" {
+  tab = open_tab("/")
+  tab.resize(1280, 720)
+  paste_list(tab, short_list)
+  button = tab.bounding_box("Apply")
+  expect button.y + button.height < 720.0
+}

@@ -1,0 +1,31 @@
+// What the page tests do to load a list, and to read one back.
+import test_tabs { BrowserTab, css }
+
+pub fn paste_list(tab: BrowserTab, rows: Str) {
+  tab.click("Set up")
+  tab.type("Passenger list", rows)
+}
+
+pub fn apply_list(tab: BrowserTab, rows: Str) {
+  paste_list(tab, rows)
+  tab.click("Apply")
+}
+
+// The Set up form has to be open.
+pub fn open_file(tab: BrowserTab, contents: [u8]) {
+  tab.add_file("list.csv", "text/csv", contents)
+  tab.type(css("input[type=file]"), "list.csv")
+}
+
+pub fn passenger_rows(tab: BrowserTab) -> List<Text> {
+  tab.click("Passengers")
+  tab.texts(css("[aria-label='Details'] td")).chunks(5).map(row => row.join(" | "))
+}
+
+pub const short_list_rows: List<Text> = [
+  "Ana; a prima | Ana; a prima | 1 | Bus 4 | As booked",
+  "Bruno | Bruno | 1 | Bus 2 | As booked",
+  "Bruno | Bruno | 1 | Bus 5 | As booked",
+  "Conceição | Ana, Davi, Elisa | 3 | Bus 1 | As booked",
+  "Silva | Ana, Caio | 2 | Bus 3 | As booked",
+]
