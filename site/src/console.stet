@@ -95,7 +95,12 @@ pub fn set_up(chosen: club.Setup, is_list_loaded: Bool = false) {
   before = snapshot()
   @history.record(before)
   if is_list_loaded or not chosen.has_same_crowd(@setup) { @cursor = 0 }
-  @saved.change(it => if is_list_loaded { it = Rehearsal { setup: chosen } } else { it.set_up(chosen) })
+  @saved.change(it => if is_list_loaded {
+    it = Rehearsal { setup: chosen }
+  } else {
+    it.set_up(chosen)
+  })
+
   report_dropped(before)
 }
 

@@ -7,6 +7,7 @@ pub data Outcome {
   fans_on_time: Int = 0,
   fans_late: Int = 0,
   fans_stranded: Int = 0,
+  used_buses: List<Size>,  // The buses that don't end the night empty. Only their times count.
   late_buses: List<Size> = [],
   overflows: Int,
   first_arrival: Int?,
@@ -41,8 +42,18 @@ spec fn Outcome.counts(self, families: [Family], night: Night, escort: Int) -> B
 pub fn Outcome.new(night: Night, escort: Int) -> Outcome {
   claim result.counts(night.ending().manifest.families, night, escort)
 
-  arrivals = night.journeys.filter_map(journey => journey.arrival)
+  // A bus is only called late if somebody is on it.
+  claim every bus in result.late_buses {
+    any family in night.ending().manifest.families { family.place == :on_bus(bus) }
+  }
+
+  ending = night.ending()
+  used_buses = List<Size>
+    .filled_by(night.journeys.size, bus => bus)
+    .filter(bus => ending.manifest.families.any(family => family.place == :on_bus(bus)))
+  arrivals = used_buses.filter_map(bus => night.journeys[bus].arrival)
   var outcome = Outcome {
+    used_buses,
     overflows: night.journeys.sum(journey => journey.overflows()),
     first_arrival: arrivals.min(),
     last_arrival: arrivals.max(),
@@ -51,13 +62,15 @@ pub fn Outcome.new(night: Night, escort: Int) -> Outcome {
   for bus, journey in night.journeys {
     invariant every other, its in night.journeys {
       outcome.late_buses.has(other)
-        == (other < bus and its.arrival is some(arrival) and arrival > escort)
+        == (other < bus
+          and used_buses.has(other)
+          and its.arrival is some(arrival)
+          and arrival > escort)
     }
 
-    if journey.minutes_late(escort) > 0 { outcome.late_buses.push(bus) }
+    if used_buses.has(bus) and journey.minutes_late(escort) > 0 { outcome.late_buses.push(bus) }
   }
 
-  ending = night.ending()
   for done, family in ending.manifest.families {
     invariant outcome.counts(ending.manifest.families[..done], night, escort)
 

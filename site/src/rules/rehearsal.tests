@@ -167,3 +167,9 @@ test "the events outlast new hours, but not a new list or the made-up fans comin
   rehearsal.set_up(next)
   expect rehearsal.events.size == events_left and rehearsal.setup == next
 }
+
+test "a bus that ends the night empty is neither late, nor the first or the last in" {
+  outcome = Outcome(play(caravan([[], [2], [3], []]), [], 630), 630)
+  expect (outcome.fans_on_time, outcome.fans_late) == (2, 3) and outcome.late_buses == [2]
+  expect (outcome.first_arrival, outcome.last_arrival) == (some(630), some(640))
+}

@@ -1,4 +1,6 @@
 import test_tabs { BrowserTab, css, open_tab, wait }
+import ../rules/samples { short_list }
+import ./steps { apply_list, break_down }
 
 with test_tabs
 
@@ -315,4 +317,30 @@ test "hires that a rescue would drop don't count against the limit" {
   tab.type("Time", "60")
   tab.click("Send this rescue")
   expect tab.is_visible("444 of 444") and tab.count(css(".lane")) == 13
+}
+
+test "an empty bus needs no rescue, and can make one" {
+  tab = open_tab("/")
+  apply_list(tab, short_list)
+  break_down(tab, "Bus 12", 60)
+  expect not tab.screen().lower_ascii().contains("rescue") and tab.is_visible("8 of 8")
+
+  break_down(tab, "Bus 1", 60)
+  expect tab.is_visible("3 fans need seats")
+  expect tab.texts(css(".method")) == ["The buses behind have room for every family, whole."]
+  expect tab.texts(css(".ride")) == ["Bus 8 takes 3 at km 71, by 23:12"]
+  promised = tab.texts(css(".result"))
+  tab.click("Send this rescue")
+  last_in = tab.texts(css(".verdict dd"))[1]
+  expect promised == ["Everyone makes the escort. The last bus is in at {last_in}."]
+  expect tab.is_visible("8 of 8") and tab.is_visible("The rescue gets everyone in on time.")
+}
+
+test "a rescue's forecast names only the late buses that have fans on them" {
+  tab = open_tab("/")
+  apply_list(tab, "name,bus\nAna,1\nBia,6")
+  break_down(tab, "Bus 1", 500)
+  tab.click("Use only relief buses")
+  expect tab.texts(css(".result"))
+    == ["Bus 6 would miss the escort, with 1 fan. The last bus is in at 08:06."]
 }

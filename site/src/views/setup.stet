@@ -81,9 +81,7 @@ pub view SetupDialog(on.close) {
                 <strong>{fans.with_noun("passenger", "passengers")}</strong>
                 " is in use."
               </p>
-              <button type="button" on.click={use_made_up()}>
-                "Use made-up passengers"
-              </button>
+              <button type="button" on.click={use_made_up()}>"Use made-up passengers"</button>
             </div>
           } else {
             <label>
@@ -102,7 +100,9 @@ pub view SetupDialog(on.close) {
                 value={@fans_per_bus}
                 on.input={@moved_fans = value}
               />
-              <small>"Changing the tickets brings different families, so the night starts over."</small>
+              <small>
+                "Changing the tickets brings different families, so the night starts over."
+              </small>
             </label>
           }
         </div>

@@ -17,6 +17,12 @@ pub fn open_file(tab: BrowserTab, contents: [u8]) {
   tab.type(css("input[type=file]"), "list.csv")
 }
 
+pub fn break_down(tab: BrowserTab, bus: Str, minute: Int) {
+  tab.type("Time", "{minute}")
+  tab.click(bus)
+  tab.click("Break it down")
+}
+
 pub fn passenger_rows(tab: BrowserTab) -> List<Text> {
   tab.click("Passengers")
   tab.texts(css("[aria-label='Details'] td")).chunks(5).map(row => row.join(" | "))

@@ -9,7 +9,7 @@ import ../words
 pub view Verdict() {
   live outcome = console.outcome
   live is_in_trouble = @outcome.fans_stranded + @outcome.fans_late > 0
-  live is_over = not console.trip.buses.any(bus => bus.is_under_way())
+  live is_over = not @outcome.used_buses.any(bus => console.trip.is_under_way(bus))
 
   <section class="panel verdict" aria-label="Forecast">
     <div class="summary" role="status">
@@ -31,7 +31,7 @@ pub view Verdict() {
     </dl>
     <button
       class.primary={@outcome.fans_stranded == 0 and @outcome.fans_late > 0}
-      disabled={@is_over}
+      disabled={not console.trip.buses.any(bus => bus.is_under_way())}
       on.click={stagger_rests()}
     >
       <Icon name={icons.shuffle}/> "Stagger the rests"
@@ -57,10 +57,7 @@ fn advice(outcome: Outcome, is_over: Bool) -> Text {
   if outcome.fans_stranded > 0 { return "They stay where they are until you send a rescue." }
   if is_over { return "Wind the clock back to try the night another way." }
   if outcome.fans_late == 0 {
-    if console.trip.buses.any(bus => bus.is_broken) {
-      return "The rescue gets everyone in on time."
-    }
-
+    if is_anyone_rescued() { return "The rescue gets everyone in on time." }
     return "Play the night, then pick a bus and break it down."
   }
 
@@ -69,6 +66,11 @@ fn advice(outcome: Outcome, is_over: Bool) -> Text {
   }
 
   "Drivers' rests can't be cut. Try an earlier start or a later escort."
+}
+
+// A bus that was empty when it broke down left nobody to rescue.
+fn is_anyone_rescued() -> Bool {
+  console.bookings.any(booking => console.trip.buses[booking.bus].is_broken)
 }
 
 fn stagger_rests() {

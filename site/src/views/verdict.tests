@@ -1,4 +1,6 @@
 import test_tabs { css, open_tab }
+import ../rules/samples { short_list }
+import ./steps { apply_list }
 
 with test_tabs
 
@@ -90,4 +92,21 @@ test "a rescue that leaves fans late isn't said to get everyone in" {
   tab.click("Send this rescue")
   expect tab.texts(css(".summary p"))
     == ["When a stop has no bay free, a half-hour rest takes an hour."]
+}
+
+test "empty buses don't count in the headline or the arrivals" {
+  tab = open_tab("/")
+  apply_list(tab, short_list)
+  for _ in 0..2 {
+    expect tab.is_visible("Everyone will make the 08:00 escort")
+    expect tab.texts(css(".verdict dd")) == ["8 of 8", "07:11", "43 min", "13"]
+    expect tab.texts(css(".lane:has(.late) .lane-number")) == ["6", "7", "9"]
+    tab.reload()
+  }
+
+  // The last fan is in at minute 571, with empty buses still on the road.
+  tab.type("Time", "570")
+  expect tab.is_visible("Everyone will make the 08:00 escort")
+  tab.type("Time", "571")
+  expect tab.is_visible("Chegamos! Everyone made the 08:00 escort")
 }
