@@ -74,7 +74,7 @@ fn rehearse(start: Trip, moves: [Move]) -> Night {
       :break_down(bus) => :break_down(bus)
       :hold(bus) => :hold(bus)
       :add_rest(bus, stop) => :add_rest(bus, stop)
-      :stagger => :stagger(stagger.suggest(trip.buses, now, 620))
+      :stagger => :stagger(stagger.suggest(trip, now, 620))
       :rescue => :rescue(rescue.propose(trip, now, 620, relief_left_after(events)).proposed.rescue)
     }
 

@@ -4,36 +4,46 @@ import json { Json }
 import ./bus { Bus, rests_at }
 import ./club
 import ./forecast { look_ahead }
+import ./manifest { seats }
 import ./route { Stop, leg_minutes, meeting_point }
+import ./trip { Trip }
 
 pub data Orders { bus: Size, leaves_in: Size, rests: List<Stop> }
 pub Orders is Json
 
-// In order of weight: the buses that miss the escort, the rests that overflow, the last arrival,
+// In order of weight: the fans who miss the escort, the rests that overflow, the last arrival,
 // and all of the arrivals added up.
 type Cost = (Int, Int, Int, Int)
 
-fn cost_of(buses: List<Bus>, now: Int, escort: Size) -> Cost {
+// `loads` has the fans that each bus will bring in.
+fn cost_of(buses: List<Bus>, loads: [Int], now: Int, escort: Size) -> Cost {
   journeys = look_ahead(buses, now, escort)
   arrivals = journeys.filter_map(journey => journey.arrival)
-  late = arrivals.count(arrival => arrival > escort)
+  var late = 0
+  for id, journey in journeys {
+    if journey.minutes_late(escort) > 0 { late += loads[id] }
+  }
+
   (late, journeys.sum(journey => journey.overflows()), arrivals.max() else now, arrivals.sum())
 }
 
 // New orders for the buses whose plan should change. There are none if it finds nothing better.
-pub fn suggest(current: List<Bus>, now: Int, escort: Size) -> List<Orders> {
+pub fn suggest(trip: Trip, now: Int, escort: Size) -> List<Orders> {
+  current = trip.buses
+  loads = List.filled_by(current.size, id => seats - trip.manifest.spare(id))
+
   // Buses that travel close together compete for bays, so the present order may be the better one.
   var reordered = copy current
   send_slowest_first(edit reordered)
-  var best = search(current, now, escort)
+  var best = search(current, loads, now, escort)
   if reordered != current {
-    other = search(reordered, now, escort)
+    other = search(reordered, loads, now, escort)
     if other.0 < best.0 { best = other }
   }
 
   (cost, buses) = best
   var orders = List<Orders>()
-  if cost >= cost_of(current, now, escort) { return orders }
+  if cost >= cost_of(current, loads, now, escort) { return orders }
   for id, bus in buses {
     if bus == current[id] { continue }
     orders.push(Orders { bus: id, leaves_in: bus.leaves_in, rests: bus.chosen_rests })
@@ -55,23 +65,23 @@ fn send_slowest_first(edit buses: [Bus]) {
 }
 
 // Improves one bus at a time, until none can do better. That may not be the best plan of all.
-fn search(take buses: List<Bus>, now: Int, escort: Size) -> (Cost, List<Bus>) {
-  var cost = cost_of(buses, now, escort)
+fn search(take buses: List<Bus>, loads: [Int], now: Int, escort: Size) -> (Cost, List<Bus>) {
+  var cost = cost_of(buses, loads, now, escort)
   loop {
     before = copy cost
-    for id in 0..buses.size { improve(edit buses, id, edit cost, now, escort) }
+    for id in 0..buses.size { improve(edit buses, id, edit cost, loads, now, escort) }
     if cost == before { return (cost, buses) }
   }
 }
 
 // Gives one bus the rests that suit the caravan best, while the others keep theirs.
-fn improve(edit buses: List<Bus>, id: Size, edit cost: Cost, now: Int, escort: Size) {
+fn improve(edit buses: List<Bus>, id: Size, edit cost: Cost, loads: [Int], now: Int, escort: Size) {
   if not buses[id].is_under_way() { return }
 
   var best = copy buses[id].chosen_rests
   for rests in shortest_plans(buses[id]) {
     buses[id].choose_rests(rests)
-    tried = cost_of(buses, now, escort)
+    tried = cost_of(buses, loads, now, escort)
     if tried < cost { (best, cost) = (rests, tried) }
   }
 

@@ -74,7 +74,7 @@ fn is_anyone_rescued() -> Bool {
 }
 
 fn stagger_rests() {
-  orders = stagger.suggest(console.trip.buses, console.now, console.escort)
+  orders = stagger.suggest(console.trip, console.now, console.escort)
   if orders.is_empty() { return toasts.show("No better plan was found from here.") }
 
   overflows = copy console.outcome.overflows

@@ -110,3 +110,14 @@ test "empty buses don't count in the headline or the arrivals" {
   tab.type("Time", "571")
   expect tab.is_visible("Chegamos! Everyone made the 08:00 escort")
 }
+
+test "staggering counts late fans, and not late buses" {
+  tab = open_tab("/")
+  tab.click("Set up")
+  tab.type("Escort", "{(24 + 6) * 60 + 55}")
+  tab.type("Passenger list", "name,bus\n" + "Ana,7\n".repeat(40))
+  tab.click("Apply")
+  expect tab.is_visible("1 bus will miss the 06:55 escort") and tab.is_visible("0 of 40")
+  tab.click("Stagger the rests")
+  expect tab.is_visible("40 of 40")
+}
