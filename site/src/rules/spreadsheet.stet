@@ -13,6 +13,19 @@ table Column | portuguese: Str {
 // The tab comes first, so that a list with one column keeps the commas in its names.
 const separators: List<csv.Separator> = ['\t', ';', ',']
 
+// A spreadsheet in Brazil expects semicolons, and needs the byte order mark to show accents.
+pub fn write(booked: [Booking]) -> Text {
+  var sheet = csv.Writer.for_people(';', [:words, :words])
+  sheet.write_row(["name", "family", "bus"])
+  for booking in booked {
+    for name in booking.members {
+      sheet.write_row([name, booking.surname, "{booking.bus + 1}"])
+    }
+  }
+
+  "\u{feff}{sheet.take_text()}"
+}
+
 pub fn read(text: Str) -> PassengerList {
   separator = separators.max_by(tried => columns_named(text, tried)) else panic("there are three")
   (lines, broken_row) = split(text, separator)
@@ -79,7 +92,7 @@ fn split(text: Str, separator: csv.Separator, most_lines: Int? = none) -> (List<
   while lines.size != most_lines {
     has_row = reader.next() catch _ { return (lines, reader.row_number) }
     if not has_row { break }
-    cells: List<Text> = reader.row.map(cell => "{unicode.trim(cell)}")
+    cells = reader.row.map(cell => tidy(cell))
     if cells.any(cell => not cell.is_empty()) {
       lines.push(Line { number: reader.row_number, cells })
     }
@@ -87,3 +100,6 @@ fn split(text: Str, separator: csv.Separator, most_lines: Int? = none) -> (List<
 
   (lines, none)
 }
+
+// `write` puts a ' before what a spreadsheet would run or change.
+fn tidy(cell: Str) -> Text { unicode.trim(csv.unescape_formula(unicode.trim(cell))) }

@@ -54,3 +54,59 @@ test "a quote that's left open is a fault, and swallows no rows" {
   expect faults_of("name,bus\n,1\n\"Ana,1\nBia,2") == [:no_name(2), :unreadable(3)]
   expect faults_of("\"name,bus\nAna,1") == [:unreadable(1)]
 }
+
+test "a written list has everybody's bus, and no cell that would run as a formula" {
+  written = write(read("name,family,bus\n=1+1,,12\nJoão; o primo,Conceição\nBia,conceição"))
+  expect written.split_text("\r\n").list() == [
+    "\u{feff}name;family;bus",
+    `"'=1+1";"";"12"`,
+    `"João; o primo";Conceição;1`,
+    "Bia;Conceição;1",
+    "",
+  ]
+}
+
+test "the made-up passengers read back as they were written" {
+  booked = club.bookings(each(20, 37, 44))
+  expect read(write(booked)) == booked
+}
+
+const pieces = [
+  "a",
+  "Ã",
+  " ",
+  "\u{a0}",
+  "\u{feff}",
+  "\"",
+  "'",
+  ";",
+  ",",
+  "\t",
+  "\n",
+  "\r",
+  "=",
+  "+",
+  "-",
+  "@",
+  "0",
+  "7",
+  "true",
+]
+
+type Piece = Int where 0 <= it < 19
+
+fn spelled(parts: [Piece]) -> Text { parts.map(part => "{pieces[part]}").join("") }
+
+test "any list that's taken reads back the same from its download" (
+  fans: [(List<Piece>, List<Piece>); 4],
+) {
+  var sheet = csv.Writer.for_programs(',')
+  sheet.write_row(["name", "family"])
+  sheet.write_row(["Ana", ""])
+  for (name, family) in fans {
+    if not tidy(spelled(name)).is_empty() { sheet.write_row([spelled(name), spelled(family)]) }
+  }
+
+  booked = read(sheet.take_text())
+  expect read(write(booked)) == booked
+}

@@ -1,9 +1,11 @@
 // Where every passenger is, at the minute on the clock.
 import fields
+import icons { Icon }
 import extra/data_table { DataTable }
 import ../console
 import ../rules/manifest { Family }
 import ../rules/route
+import ../rules/spreadsheet
 import ../words
 
 data Row { id: Int, surname: Text, members: Text, size: Int, place: Text, status: Text }
@@ -31,6 +33,12 @@ fn status(family: Family, booked: Size) -> Text {
   if family.place == :on_bus(booked) { "As booked" } else { "Moved from {words.bus(booked)}" }
 }
 
+fn download() {
+  Files.download(
+    Files.from_bytes("passengers.csv", "text/csv", spreadsheet.write(console.bookings))
+  )
+}
+
 pub view Passengers() {
   live families = console.trip.manifest.families
   live at_stops =
@@ -47,8 +55,13 @@ pub view Passengers() {
   ]
   live table = data_table.table(@rows, row => "{row.id}", @columns, default_sort: "surname")
 
-  <p class="head-count muted">
-    "Head count at {console.time(console.now)}: {@on_buses} on buses and {@at_stops} at stops."
-  </p>
+  <div class="row">
+    <p class="head-count muted">
+      "Head count at {console.time(console.now)}: {@on_buses} on buses and {@at_stops} at stops."
+    </p>
+    <button class="end" on.click={download()}>
+      <Icon name={icons.download}/> "Download the list"
+    </button>
+  </div>
   <DataTable table={@table} label="Passengers"/>
 }

@@ -1,5 +1,5 @@
 import json
-import test_tabs { css, open_tab, role, wait }
+import test_tabs { BrowserTab, css, open_tab, role, wait }
 import ../rules/club
 import ../rules/rehearsal { Rehearsal }
 import ../rules/samples
@@ -34,4 +34,34 @@ test "lone fans are listed under their own names, even if they share one" with t
   setup = club.Setup { own_list: spreadsheet.read(samples.short_list) }
   tab.store(:local, "rehearsal", json.encode(Rehearsal { setup }))
   expect steps.passenger_rows(tab) == steps.short_list_rows
+}
+
+fn download_and_open(tab: BrowserTab) {
+  tab.click("Passengers")
+  tab.click("Download the list")
+  file = tab.downloads()[0]
+  expect file.name == "passengers.csv" and file.body.starts_with([0xef, 0xbb, 0xbf])
+  tab.click("Set up")
+  steps.open_file(tab, file.body)
+}
+
+test "the download has the buses as booked, even after a rescue" with test_tabs {
+  tab = open_tab("/")
+  steps.rescue_bus_1_of_the_short_list(tab)
+  tab.type("Time", "180")
+  expect steps.passenger_rows(tab)
+    .has("Conceição | Ana, Davi, Elisa | 3 | Bus 8 | Moved from Bus 1")
+  download_and_open(tab)
+  expect tab.texts(css(".total strong")) == ["8 passengers"]
+  tab.click("Apply")
+  expect steps.passenger_rows(tab) == steps.short_list_rows
+}
+
+test "the made-up passengers can be downloaded and loaded" with test_tabs {
+  tab = open_tab("/")
+  made_up = steps.passenger_rows(tab)
+  download_and_open(tab)
+  expect tab.has_text(css(".total"), "444 passengers in 153 families.")
+  tab.click("Apply")
+  expect tab.is_visible("330 of 444") and steps.passenger_rows(tab) == made_up
 }

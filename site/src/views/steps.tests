@@ -1,5 +1,6 @@
 // What the page tests do to load a list, and to read one back.
 import test_tabs { BrowserTab, css }
+import ../rules/samples { short_list }
 
 pub fn paste_list(tab: BrowserTab, rows: Str) {
   tab.click("Set up")
@@ -21,6 +22,13 @@ pub fn break_down(tab: BrowserTab, bus: Str, minute: Int) {
   tab.type("Time", "{minute}")
   tab.click(bus)
   tab.click("Break it down")
+}
+
+// Bus 8 is sent for the three of Conceição, at 22:40.
+pub fn rescue_bus_1_of_the_short_list(tab: BrowserTab) {
+  apply_list(tab, short_list)
+  for bus in ["Bus 12", "Bus 1"] { break_down(tab, bus, 60) }
+  tab.click("Send this rescue")
 }
 
 pub fn passenger_rows(tab: BrowserTab) -> List<Text> {
