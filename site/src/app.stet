@@ -6,6 +6,7 @@ import ./console
 import ./keys { KeyHelp }
 import ./playback
 import ./views/bus_panel { BusPanel }
+import ./views/bus_sheets { SheetsDialog }
 import ./views/details { Details }
 import ./views/log { EventLog }
 import ./views/rescue_panel { RescuePanel }
@@ -15,10 +16,16 @@ import ./views/transport { Transport }
 import ./views/verdict { Verdict }
 
 var is_setting_up = false
+var is_printing = false
 
 fn open_setup() {
   playback.pause()
   @is_setting_up = true
+}
+
+fn open_sheets() {
+  playback.pause()
+  @is_printing = true
 }
 
 view Page() {
@@ -32,6 +39,9 @@ view Page() {
         </button>
         <button class="ghost" disabled={not console.can_redo} on.click={console.step_forward()}>
           <Icon name={icons.redo_2}/> "Redo"
+        </button>
+        <button class="ghost" on.click={open_sheets()}>
+          <Icon name={icons.printer}/> "Print bus sheets"
         </button>
         <button class="ghost" on.click={open_setup()}>
           <Icon name={icons.sliders_horizontal}/> "Set up"
@@ -55,6 +65,7 @@ view Page() {
       <Details/>
     </main>
     if @is_setting_up { <SetupDialog on.close={@is_setting_up = false}/> }
+    if @is_printing { <SheetsDialog on.close={@is_printing = false}/> }
     <tooltips.Tooltips/>
     <toasts.ToastList/>
   </div>

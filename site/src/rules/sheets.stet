@@ -1,0 +1,38 @@
+// What goes on the captains' sheets at one minute. Families are given by their place in the
+// manifest.
+import ./forecast { Visit }
+import ./manifest { Family, Place }
+import ./rehearsal { Night }
+import ./rides { Ride }
+import ./route { Stop, meeting_point, origin }
+
+// `ahead` has the stops that the bus has yet to leave.
+pub data BusSheet { aboard: List<Size>, ahead: List<Visit>, pickups: List<Ride> }
+
+// There's a sheet for each bus, and a list of the families standing at each stop.
+pub data Sheets { buses: List<BusSheet>, standing: List<List<Size>> }
+
+pub fn draw_up(night: Night, now: Int) -> Sheets {
+  trip = night.at(now)
+  families = trip.manifest.families
+  coming = rides.coming(night, now)
+  Sheets {
+    buses: List.filled_by(trip.buses.size, bus => BusSheet {
+      aboard: families_at(families, :on_bus(bus)),
+      ahead: night.journeys[bus].visits.filter(
+        visit => visit.departure is some(leaves) and leaves.minute >= now
+      ),
+      pickups: coming.filter(ride => ride.bus == bus),
+    }),
+    standing: List.filled_by(meeting_point + 1, stop => families_at(families, :at_stop(stop))),
+  }
+}
+
+fn families_at(families: [Family], place: Place) -> List<Size> {
+  var found = List<Size>()
+  for id, family in families {
+    if family.place == place { found.push(id) }
+  }
+
+  found
+}

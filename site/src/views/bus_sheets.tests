@@ -1,0 +1,118 @@
+import test_tabs { BrowserTab, css, open_tab, wait }
+import ../rules/rehearsal
+import ../rules/samples { short_list }
+import ./steps { apply_list, break_down, rescue_bus_1_of_the_short_list }
+
+with test_tabs
+
+fn on_sheet(tab: BrowserTab, sheet: Str, selector: Str) -> List<Text> {
+  tab.texts(css("[aria-label='Sheet for {sheet}'] :is({selector})"))
+}
+
+fn roll(tab: BrowserTab, sheet: Str) -> List<Text> {
+  on_sheet(tab, sheet, ".roll h4, h5, li:has(.box)")
+}
+
+fn stops(tab: BrowserTab, sheet: Str) -> List<Text> {
+  on_sheet(tab, sheet, "td").chunks(4).map(row => row.join(" | "))
+}
+
+test "each bus has a sheet, with its stops and a box for everybody aboard" {
+  tab = open_tab("/")
+  apply_list(tab, short_list)
+  tab.click("Print bus sheets")
+  expect (tab.count(css(".sheet")), tab.count(css(".box"))) == (12, 8)
+  expect on_sheet(tab, "Bus 3", "header > *")
+    == ["Bus 3", "As at 21:40 · The escort leaves at 08:00"]
+  expect roll(tab, "Bus 3") == ["Aboard · Head count: 2", "Silva", "Ana", "Caio"]
+  expect roll(tab, "Bus 4") == ["Aboard · Head count: 1", "Traveling alone", "Ana; a prima"]
+
+  // At 72 km/h its legs take 80, 50, 50, 71, 42, 42, 67 and 67 minutes.
+  expect stops(tab, "Bus 3") == [
+    "Belo Horizonte | 21:46 | 22:11 | ",
+    "Itaguara | 23:06 | 23:31 | ",
+    "Oliveira | 23:56 | 00:21 | ",
+    "Perdões | 01:16 | 02:11 | Until 01:16",
+    "Três Corações | 02:27 | 03:22 | ",
+    "São Gonçalo | 03:09 | 04:04 | ",
+    "Pouso Alegre | 03:51 | 04:46 | ",
+    "Extrema | 05:28 | 06:53 | Until 05:28",
+  ]
+  expect on_sheet(tab, "Bus 3", ".ending") == ["Arrives at Mairiporã at 06:35."]
+  expect stops(tab, "Bus 6")[7] == "Extrema | 06:56 | 06:50 | Until 06:56, with no bay"
+  expect on_sheet(tab, "Bus 6", ".ending")
+    == ["Arrives at Mairiporã at 08:06, after the escort has left."]
+}
+
+test "stranded fans have their boxes on the broken bus's sheet until they're picked up" {
+  tab = open_tab("/")
+  rescue_bus_1_of_the_short_list(tab)
+  three: List<Text> = ["Aboard · Head count: 3", "Conceição", "Ana", "Davi", "Elisa"]
+  nobody: List<Text> = ["Aboard · Head count: 0"]
+  tab.click("Print bus sheets")
+  expect (roll(tab, "Bus 1"), roll(tab, "Bus 8")) == (three, nobody)
+  expect on_sheet(tab, "Bus 1", "td, .ending") == ["Broke down at km 71."]
+  expect on_sheet(tab, "Bus 8", ".call") == ["Pick up 3 at km 71, by 23:12: Conceição family (3)"]
+  expect tab.count(css(".sheet .call")) == 1
+
+  tab.click("Close")
+  tab.type("Time", "180")
+  tab.click("Print bus sheets")
+  expect (roll(tab, "Bus 1"), roll(tab, "Bus 8")) == (nobody, three)
+  expect tab.count(css(".sheet .call")) == 0 and tab.count(css(".box")) == 8
+}
+
+test "fans at a stop go on one last sheet, after any relief bus's" {
+  tab = open_tab("/")
+  apply_list(tab, short_list)
+  break_down(tab, "Bus 3", 200)
+  tab.click("Print bus sheets")
+  expect tab.count(css(".sheet")) == 13 and roll(tab, "Bus 3") == ["Aboard · Head count: 0"]
+  expect roll(tab, "the stops") == ["Perdões · Head count: 2", "Silva", "Ana", "Caio"]
+  expect on_sheet(tab, "Bus 3", "td, .ending") == ["Broke down at Perdões."]
+
+  tab.click("Close")
+  tab.click("Use only relief buses")
+  tab.click("Send this rescue")
+  tab.click("Print bus sheets")
+  expect tab.texts(css(".sheet h3"))[11..]
+    == ["Bus 12", "Bus 13 (relief)", "Fans standing at stops"]
+  expect on_sheet(tab, "Bus 13", ".call") == ["Pick up 2 at Perdões, by 01:53: Silva family (2)"]
+}
+
+test "the sheets stop the clock, and no key moves it while they show" {
+  tab = open_tab("/")
+  tab.click("Hold it 15 min")
+  tab.click("Slow")
+  tab.click("Play")
+  wait(2.6s)
+  tab.click("Print bus sheets")
+  for key in ["k", "l", "control+z"] { tab.press(key) }
+  wait(3s)
+  expect tab.is_visible("Bus sheets at 21:50")
+}
+
+test "each made-up passenger has one box, on the sheet of the place where the manifest has them" {
+  set_time_limit(120s)
+  tab = open_tab("/")
+  break_down(tab, "Bus 1", 190)
+  tab.click("Send this rescue")
+  break_down(tab, "Bus 9", 230)
+  tab.click("Print bus sheets")
+  expect tab.count(css(".box")) == 444
+
+  saved = rehearsal.from_saved(tab.stored(:local, "rehearsal") else "") else panic("it was saved")
+  booked = club.bookings(37)
+  families = rehearsal.play(club.line_up(booked), saved.events, 620).at(230).manifest.families
+  var expected = Map<Text, List<Text>>()
+  for id, family in families {
+    sheet: Text = if family.place is :on_bus(bus) { words.bus(bus) } else { "the stops" }
+    names: List<Text> = if family.size == 1 { [booked[id].name()] } else { booked[id].members }
+    expected.get_or_insert(sheet, []).extend(names)
+  }
+
+  expect expected.has("the stops")
+  for sheet, names in expected {
+    expect on_sheet(tab, sheet, "li:has(.box)").sorted() == names.sorted()
+  }
+}
