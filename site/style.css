@@ -45,3 +45,10 @@ h1, h2, h3, p { margin: 0 }
 .tight { color: var(--tight) }
 .trouble { color: var(--trouble) }
 .pickup { color: var(--pickup) }
+
+@page { size: A4; margin: 12mm }
+
+/* Otherwise the night shows below the last bus sheet, if the browser prints backgrounds. */
+@media print {
+  :root:has(.printing), body:has(.printing) { background: #fff }
+}

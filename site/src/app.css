@@ -12,3 +12,8 @@ aside { display: grid; gap: 12px; outline: none }
   .top { grid-column: 1 / -1 }
   aside { grid-area: 2 / 2 / span 2 }
 }
+
+/* The console is wider than the paper, and would shrink the bus sheets even while it's unseen. */
+@media print {
+  .printing > :global(:not(dialog)) { display: none }
+}

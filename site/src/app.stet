@@ -29,7 +29,7 @@ fn open_sheets() {
 }
 
 view Page() {
-  <div class="page dark" on.keydown={keys.press(event)}>
+  <div class="page dark" class.printing={@is_printing} on.keydown={keys.press(event)}>
     <header>
       <h1>"Away Match Bus Caravan"</h1>
       <p class="muted">"Belo Horizonte → São Paulo, overnight on the Fernão Dias"</p>

@@ -1,11 +1,11 @@
-.sheet { color: #000; background: #fff; font-size: 10pt; line-height: 1.2; overflow-wrap: anywhere }
+.sheet { color: #000; background: #fff; font-size: 9.5pt; line-height: 1.2; overflow-wrap: anywhere }
 header { display: flex; flex-wrap: wrap; align-items: baseline; justify-content: space-between; gap: 0 6mm; margin-bottom: 2mm; border-bottom: 2px solid #000 }
 h3 { font-size: 18pt }
 h4 { margin: 3mm 0 1mm; border-bottom: 1px solid #000; font-size: 11pt; break-after: avoid }
 h5 { margin: 0; font-size: inherit; font-weight: 700; line-height: inherit; break-after: avoid }
 .ending { margin-top: 1.5mm; font-weight: 700 }
 
-.stops, .stops :global(*) { overflow: visible; border: 0; border-radius: 0; color: #000; background: none; font-size: inherit }
+.stops, .stops :global(*) { margin: 0; padding: 0; border: 0; border-radius: 0; color: #000; background: none; font-size: inherit }
 .stops :global(:is(th, td)) { height: auto; padding: 0.4mm 2mm 0.4mm 0; border-bottom: 1px solid #000; line-height: inherit; white-space: normal }
 
 .names { columns: 70mm 2; column-gap: 6mm }
@@ -20,4 +20,12 @@ li { display: flex; gap: 2mm; margin: 0 }
   .toolbar { position: sticky; top: 0; z-index: 5; padding: 14px 0; background: var(--popover) }
   .sheet { padding: min(12mm, 3vw) }
   .sheet + .sheet { margin-top: 16px }
+}
+
+/* The look prints an open dialog in place of the page. */
+@media print {
+  .sheets { display: block; width: auto; max-width: none; padding: 0; opacity: 1; color: #000; background: #fff; animation: none; transition: none }
+  .toolbar { display: none }
+  .sheet { margin: 0 }
+  .sheet + .sheet { break-before: page }
 }

@@ -116,3 +116,20 @@ test "each made-up passenger has one box, on the sheet of the place where the ma
     expect on_sheet(tab, sheet, "li:has(.box)").sorted() == names.sorted()
   }
 }
+
+test "on paper there's nothing but the sheets, and nothing too wide that would shrink them" {
+  set_time_limit(120s)
+  tab = open_tab("/")
+  tab.set_dark_mode(true)
+  tab.click("Hold it 15 min")
+  apply_list(tab, short_list)
+  tab.click("Print bus sheets")
+  others = [css("main"), css(".toast"), css(".toolbar")]
+  expect others.all(other => tab.is_visible(other))
+
+  // That's A4 inside its margins.
+  tab.resize(703, 1032)
+  tab.set_printing(true)
+  expect not others.any(other => tab.is_visible(other)) and tab.count(css(".sheet")) == 12
+  expect not tab.overflows_horizontally(css("html"))
+}
