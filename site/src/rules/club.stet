@@ -106,6 +106,11 @@ fn double_surnames() -> List<Text> {
 
 // The caravan before it leaves, with no rests planned.
 pub fn line_up(booked: [Booking]) -> Trip {
+  claim result.buses.size == bus_count and result.manifest.families.size == booked.size
+  claim every id, family in result.manifest.families {
+    family.size == booked[id].members.size and family.place == :on_bus(booked[id].bus)
+  }
+
   var trip = Trip(List.filled_by(bus_count, id => Bus(speeds[id], id * minutes_between_buses)))
   for booking in booked {
     if not trip.book(booking.members.size, booking.bus) { panic("a bus was oversold") }

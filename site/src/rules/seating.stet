@@ -28,23 +28,62 @@ pub data Refusal { faults: List<Fault> }
 
 // The bookings are in the order of each family's first row.
 pub fn book(rows: [Row]) -> PassengerList {
+  claim if succeeds { are_sound(rows) and result.size == gather(rows).size }
+
+  // Each family has one booking, with all of its rows' names, on any bus that one of them names.
+  claim if succeeds {
+    every id, family in gather(rows) {
+      result[id].members == family.rows.map(row => row.name) and every row in family.rows {
+        if row.bus is :bus(named) { result[id].bus == named }
+      }
+    }
+  }
+
+  // Nobody is lost or doubled.
+  claim if succeeds { result.sum(booking => booking.members.size) == rows.size }
+
   faults = faulty_rows(rows)
   if not faults.is_empty() { fail Refusal { faults } }
   if rows.is_empty() { fail Refusal { faults: [:no_passengers] } }
   if rows.size > most_passengers { fail Refusal { faults: [:too_many(rows.size)] } }
 
-  families = gather(rows)
-  buses = seat(families)
-  List.filled_by(families.size, id => Booking {
-    surname: families[id].surname,
-    members: families[id].rows.map(row => row.name),
-    bus: buses[id] else panic("a family has no bus"),
+  seat(gather(rows)).map(family => Booking {
+    surname: family.surname,
+    members: family.rows.map(row => row.name),
+    bus: family.bus else panic("a family has no bus"),
   })
 }
 
+spec fn are_kin(a: Row, b: Row) -> Bool {
+  a.family_key() != "" and a.family_key() == b.family_key()
+}
+
+spec fn are_sound(rows: [Row]) -> Bool {
+  every row in rows {
+    row.name != "" and row.bus is not :bad(_) and every other in rows {
+      if are_kin(row, other) and row.bus is :bus(a) and other.bus is :bus(b) { a == b }
+    }
+  }
+}
+
 pub fn faulty_rows(rows: [Row]) -> List<Fault> {
+  claim result.is_empty() == are_sound(rows)
+
   var faults = List<Fault>(), first_buses = Map<Text, ClubBus>()
-  for row in rows {
+  for at, row in rows {
+    invariant faults.is_empty() == are_sound(rows[..at])
+    invariant every key, bus in first_buses {
+      any earlier in rows[..at] { earlier.family_key() == key and earlier.bus == :bus(bus) }
+    }
+
+    invariant if faults.is_empty() {
+      every earlier in rows[..at] {
+        if earlier.family_key() != "" and earlier.bus is :bus(bus) {
+          first_buses.get(earlier.family_key()) == bus
+        }
+      }
+    }
+
     if row.name.is_empty() { faults.push(:no_name(row.number)) }
     if row.bus is :bad(cell) { faults.push(:no_such_bus(row.number, cell)) }
     key = row.family_key()
@@ -57,56 +96,107 @@ pub fn faulty_rows(rows: [Row]) -> List<Fault> {
   faults
 }
 
-data Household { key: Text, surname: Text, rows: List<Row> }
+// `bus` is one that a row names, until the rest have been seated.
+data Household { key: Text, surname: Text, rows: List<Row> = [], bus: ClubBus? = none }
 
-fn Household.named_bus(self) -> ClubBus? {
-  for row in @rows {
-    if row.bus is :bus(bus) { return bus }
+// Every row is in just one family, with all of its kin and nobody else.
+spec fn are_gathered(rows: [Row], families: [Household]) -> Bool {
+  families.sum(family => family.rows.size) == rows.size
+    and (every row: Row {
+      families.sum(family => family.rows.count_of(row)) == rows.count_of(row)
+    })
+    and (every id, family in families {
+      family.rows.size > 0
+        and (every row in family.rows { row.family_key() == family.key })
+        and if family.key == "" {
+          family.rows.size == 1
+        } else {
+          every other in 0..id { families[other].key != family.key }
+        }
+    })
+}
+
+spec fn Household.has_named_bus(self) -> Bool {
+  if @bus is some(bus) {
+    any row in @rows { row.bus == :bus(bus) }
+  } else {
+    every row in @rows { row.bus is not :bus(_) }
   }
-
-  none
 }
 
 fn gather(rows: [Row]) -> List<Household> {
+  claim are_gathered(rows, result)
+  claim every family in result {
+    family.has_named_bus() and every row in family.rows { rows.has(row) }
+  }
+
   var families = List<Household>()
-  for row in rows {
+  for at, row in rows {
+    invariant are_gathered(rows[..at], families)
+    invariant every family in families {
+      family.has_named_bus() and every member in family.rows { rows.has(member) }
+    }
+
     key = row.family_key()
+    named = if row.bus is :bus(bus) { some(bus) } else { none }
     if not key.is_empty() and families.find_where(family => family.key == key) is some(id) {
       families[id].rows.push(row)
+      if named is not none { families[id].bus = named }
     } else {
-      families.push(Household { key, surname: row.family, rows: [row] })
+      families.push(Household { key, surname: row.family, rows: [row], bus: named })
     }
   }
 
   families
 }
 
-// Gives each family a bus. Those that name none go largest first, each to the emptiest bus.
-fn seat(families: [Household]) -> List<ClubBus?> {
-  var buses = families.map(family => family.named_bus())
-  var loads = List.filled_by(bus_count, bus => load_of(bus, families, buses))
+// Those that name no bus go largest first, each to the emptiest.
+fn seat(take families: List<Household>) -> List<Household> {
+  claim if succeeds { are_only_seated(old families, result) }
+  claim if succeeds {
+    every bus: ClubBus { load_of(result, bus) <= seats }
+  }
+
+  var loads = List.filled(bus_count, 0)
+  for done, family in families {
+    invariant loads.size == bus_count
+    invariant every bus: ClubBus { load_of(families[..done], bus) == loads[bus] }
+
+    if family.bus is some(bus) { loads[bus] += family.rows.size }
+  }
+
   overbooked = positions(bus_count).filter(bus => loads[bus] > seats)
   if not overbooked.is_empty() {
     fail Refusal { faults: overbooked.map(bus => Fault.overbooked(bus, loads[bus])) }
   }
 
-  for id in positions(families.size).sorted_by(id => -families[id].rows.size) {
-    if buses[id] is not none { continue }
+  largest_first = positions(families.size).sorted_by(id => -families[id].rows.size)
+  for id in largest_first {
+    invariant are_only_seated(old families, families) and loads.size == bus_count
+    invariant every bus: ClubBus { load_of(families, bus) == loads[bus] <= seats }
+
+    if families[id].bus is not none { continue }
     fans = families[id].rows.size
     bus = positions(bus_count).min_by(other => loads[other]) else panic("there are no buses")
     if loads[bus] + fans > seats {
       fail Refusal { faults: [:no_room(families[id].surname, fans)] }
     }
 
-    buses[id] = bus
+    families[id].bus = bus
     loads[bus] += fans
   }
 
-  buses
+  families
 }
 
-fn load_of(bus: Int, families: [Household], buses: [ClubBus?]) -> Int {
-  positions(families.size).sum(id => if buses[id] == bus { families[id].rows.size } else { 0 })
+spec fn are_only_seated(before: [Household], after: [Household]) -> Bool {
+  after.size == before.size and every id, family in before {
+    after[id].rows == family.rows and (family.bus is none or after[id].bus == family.bus)
+  }
+}
+
+spec fn load_of(families: [Household], bus: Int) -> Int {
+  families.sum(family => if family.bus == bus { family.rows.size } else { 0 })
 }
 
 fn positions(count: Size) -> List<Size> { List.filled_by(count, position => position) }

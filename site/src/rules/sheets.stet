@@ -12,7 +12,23 @@ pub data BusSheet { aboard: List<Size>, ahead: List<Visit>, pickups: List<Ride> 
 // There's a sheet for each bus, and a list of the families standing at each stop.
 pub data Sheets { buses: List<BusSheet>, standing: List<List<Size>> }
 
+spec fn Sheets.listed_at(self, place: Place) -> List<Size> {
+  match place {
+    :on_bus(bus) => @buses.get(bus)?.aboard else []
+    :at_stop(stop) => @standing.get(stop) else []
+  }
+}
+
 pub fn draw_up(night: Night, now: Int) -> Sheets {
+  claim result.buses.size == night.at(now).buses.size and result.standing.size == meeting_point + 1
+
+  // Each family is listed once where it is, and nowhere else.
+  claim every id, family in night.at(now).manifest.families {
+    every place: Place {
+      result.listed_at(place).count_of(id) == if place == family.place { 1 } else { 0 }
+    }
+  }
+
   trip = night.at(now)
   families = trip.manifest.families
   coming = rides.coming(night, now)
@@ -29,8 +45,16 @@ pub fn draw_up(night: Night, now: Int) -> Sheets {
 }
 
 fn families_at(families: [Family], place: Place) -> List<Size> {
+  claim every id, family in families {
+    result.count_of(id) == if family.place == place { 1 } else { 0 }
+  }
+
   var found = List<Size>()
   for id, family in families {
+    invariant every other, its in families {
+      found.count_of(other) == if other < id and its.place == place { 1 } else { 0 }
+    }
+
     if family.place == place { found.push(id) }
   }
 
