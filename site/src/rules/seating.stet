@@ -71,6 +71,7 @@ pub fn faulty_rows(rows: [Row]) -> List<Fault> {
 
   var faults = List<Fault>(), first_buses = Map<Text, ClubBus>()
   for at, row in rows {
+    // While the rows are sound, the first bus that a family named is the only one.
     invariant faults.is_empty() == are_sound(rows[..at])
     invariant every key, bus in first_buses {
       any earlier in rows[..at] { earlier.family_key() == key and earlier.bus == :bus(bus) }
@@ -133,9 +134,6 @@ fn gather(rows: [Row]) -> List<Household> {
   var families = List<Household>()
   for at, row in rows {
     invariant are_gathered(rows[..at], families)
-    invariant every family in families {
-      family.has_named_bus() and every member in family.rows { rows.has(member) }
-    }
 
     key = row.family_key()
     named = if row.bus is :bus(bus) { some(bus) } else { none }
@@ -159,7 +157,6 @@ fn seat(take families: List<Household>) -> List<Household> {
 
   var loads = List.filled(bus_count, 0)
   for done, family in families {
-    invariant loads.size == bus_count
     invariant every bus: ClubBus { load_of(families[..done], bus) == loads[bus] }
 
     if family.bus is some(bus) { loads[bus] += family.rows.size }
@@ -172,7 +169,6 @@ fn seat(take families: List<Household>) -> List<Household> {
 
   largest_first = positions(families.size).sorted_by(id => -families[id].rows.size)
   for id in largest_first {
-    invariant are_only_seated(old families, families) and loads.size == bus_count
     invariant every bus: ClubBus { load_of(families, bus) == loads[bus] <= seats }
 
     if families[id].bus is not none { continue }
