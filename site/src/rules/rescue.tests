@@ -191,3 +191,18 @@ test "each rescue on offer seats everyone, and none ends better than the proposa
 
   expect ends.first() == ends.min()
 }
+
+type AnyLoad = Int where 0 <= it <= 44
+
+test "with loads that differ widely, a rescue seats everyone and counts the late as the page does" (
+  loads: [AnyLoad; 6],
+  now: Minute,
+  escort: CloseEscort,
+) {
+  set_time_limit(120s)
+  families = loads.map(load => List<manifest.FamilySize>.filled(min(load, 1), max(load, 1)))
+  var trip = caravan(families, after_minutes: now)
+  for bus in [0, 2] { trip.break_down(bus) }
+  plan = propose(trip, now, escort, relief_left: 50).proposed
+  expect fans_missing(trip, plan.rescue, escort - now) == plan.fans_late
+}
