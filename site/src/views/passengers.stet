@@ -47,7 +47,7 @@ pub view Passengers() {
     List.filled_by(console.trip.buses.size, bus => console.trip.manifest.aboard(bus)).sum()
   live rows = List.filled_by(@families.size, id => row_of(id))
   live columns = [
-    data_table.column("surname", "Family"),
+    data_table.column("surname", "Family", cell_class: "wrap"),
     data_table.column("members", "Who", sortable: false, cell_class: "wrap"),
     data_table.column("size", "Seats", searchable: false),
     data_table.column("place", "Where", filter: true),

@@ -3,4 +3,4 @@ section { --gap: 8px }
 h2 { font-size: 17px }
 ul { margin: 0; padding: 0; list-style: none }
 li { margin: 0; padding: 6px 0; border-top: 1px solid var(--line) }
-.families { color: var(--faint); font-size: 12px }
+.families { color: var(--faint); font-size: 12px; overflow-wrap: anywhere }
