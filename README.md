@@ -5,7 +5,7 @@ have to be at Mairiporã, outside São Paulo, when the escort goes. It's a web p
 written in Stet, whose pages are experimental.
 
     stet run --watch    # serves the page
-    stet test           # some of the tests need Chromium
+    stet test           # some of the tests need Chromium, and --scripts prints the bus sheets from it
     stet prove
 
 ## Using it
@@ -23,14 +23,16 @@ The proofs cover every minute of any rehearsal, as `play` works it out for the p
 
 | Rule | Proved | Only tested |
 |-|-|-|
-| Every passenger is on one bus or at one known stop. | A family has exactly one place, which is a stop or a bus that exists. Every minute has all the families that set out. | That every ticket sold becomes a passenger. |
+| A list is taken whole or not at all. | If a list is taken, each of its rows is exactly one passenger, booked with their whole family, on any bus that one of them names, and the seating overfills no bus. Faulty rows are found just when there's a blank name, a bad bus or a second bus for a family. Each booking sets out whole, on its bus. | Reading the text into rows, and which spellings are one family. Which rows the faults name, that a sound list that fits is taken, and which bus the seating rule picks, which is compared with a slow model. That a refused list changes nothing, and that a download loads back the same. |
+| The sheets have one box for each passenger. | Each family is listed once for the bus or the stop where it is at that minute, and nowhere else. | That the page draws a box for each of its members, and the stops and the pickups. That the paper is A4, in black on white, with 44 passengers on a page. |
+| Every passenger is on one bus or at one known stop. | A family has exactly one place, which is a stop or a bus that exists. Every minute has all the families that set out. | That every made-up ticket becomes a passenger. |
 | Only the stranded move. | A family only leaves a stop or a broken bus, for a place that's no further back and under 1½ km on. A bus can be sent for a stranded family with no ride just when it's under way, has the seats and hasn't gone by. The night never ends with a family still waiting for a bus that was sent. | That a proposed rescue has a seat for everyone, and gets them to the meeting point. |
 | The escort comes before the cost of a relief bus. | By the search's count of who is late, no rescue on offer beats the proposal, and it only hires more than *Use spare seats first* if that saves somebody. Of the plans that it's chosen from and the night can hire for, it has the fewest late, and then the fewest relief buses. | That the search counts the late as the forecast does, and is told how many relief buses are left. Which plans it tries, and that no other bus would do better for a single stranded family. That the panel shows and sends the rescue that she chose. |
 | No bus is overfilled. | No bus has more people than seats, counting those that it has promised to pick up. | That there are 44 seats. |
 | A transfer never splits a family. | Passengers have no place apart from their family's, and no family ever changes size. | |
 | No plan skips a driver's rest. | Whatever its orders, no bus moves for over 4 hours without standing still for 30 minutes on end. The searches never time a plan as quicker than its driving and its required rests. | That a hold or a pickup doesn't count as that rest, and where each rest is taken. |
 | A stop has only so many bays. | No stop has more buses in its bays than it has bays, and a bus only overflows if working buses have them all. | Which bus gets the last bay, and that an overflow takes an hour. |
-| The forecast's times are the night's. | An arrival is the first minute that the bus is in. Each stop that it leaves has a minute when it pulled out, and the latest safe departure for the bus as it was then. Each fan is counted once, and as on time just when their bus is working and in by the escort. | When a bus reaches each stop, when its rest ends, and the forecast's other figures. The times are compared with a timetable that's worked out another way. |
+| The forecast's times are the night's. | An arrival is the first minute that the bus is in. Each stop that it leaves has a minute when it pulled out, and the latest safe departure for the bus as it was then. Each fan is counted once, and as on time just when their bus is working and in by the escort. A bus is only counted as late if it ends the night with somebody on it. | When a bus reaches each stop, when its rest ends, and the forecast's other figures. The times are compared with a timetable that's worked out another way. |
 | The latest safe departure is safe. | A bus that leaves by then makes the escort, whatever happens to the others, unless a later change names that bus. That holds in the searches' forecasts too. | That a minute later isn't safe, so that the time isn't needlessly early. |
 
 **Where the proofs stop.** The searches for rests and for rescuers, which events the page passes to `play`,
@@ -40,7 +42,7 @@ breakdowns. The claims take the table of towns, and a bus's own account of its p
 spare seats, as given. They say nothing about a call that panics or never ends.
 
 **Checked at run time.** A rehearsal is checked against the limits below each time that it's read or
-added to. The rescue search panics if the trip refuses one of its transfers.
+added to, and a passenger list against the seats each time that it's made or read. The rescue search panics if the trip refuses one of its transfers.
 
 ## The passenger list
 
@@ -54,7 +56,7 @@ added to. The rescue search panics if the trip refuses one of its transfers.
 - All twelve buses go, and an empty one can rescue. A bus that ends the night empty doesn't count in the headline, the rescue's forecast, "Last bus in" or "First to last", though it takes a bay and its overflows count. If an empty bus breaks down, the page speaks of no rescue.
 - Staggering counts late fans, and not late buses.
 - The download is UTF-8 with a byte order mark, and has semicolons, as a spreadsheet in Brazil expects. A cell that a spreadsheet would run or change gets a ' in front, which loading takes off.
-- Each bus's sheet, a relief bus's too, starts a new A4 page. It has the stops that the bus has yet to leave, a box for everybody aboard, and its pickups to come. Fans standing at stops go on one last sheet. In the minute that a bus pulls out, it has yet to leave, and a pickup's time is when the fans are aboard.
+- Each bus's sheet, a relief bus's too, starts a new A4 page. It has the stops that the bus has yet to leave, a box for everybody aboard, and its pickups to come. Lone fans share one heading. Fans standing at stops go on one last sheet, which runs on if there are very many, as would a full bus of names too long for half a page's width. In the minute that a bus pulls out, it has yet to leave, and a pickup's time is when the fans are aboard.
 
 ## What the brief left open
 
@@ -72,15 +74,17 @@ added to. The rescue search panics if the trip refuses one of its transfers.
 - *Start over*, new tickets and a new list drop every event, and a change made in the past drops those after it. The page doesn't ask first, but a notice says how many went, if any did. Undo brings them back until the page is reloaded, or another tab changes the rehearsal.
 - Undo and Redo pause the clock at the minute that they restore. With nothing to undo or redo, their keys do nothing.
 - A night has at most 500 changes and 50 relief buses, so that it opens in seconds. The page refuses one more, so at either limit stranded fans may get no rescue until she undoes something or winds back.
-- A saved rehearsal gives way to a fresh one, with a notice, if it's damaged, is over those limits, has events out of order or past three days, or orders a bus to wait over a day or rest at more than 8 stops.
+- A saved rehearsal gives way to a fresh one, with a notice, if it's damaged, is over those limits, has a list that the buses can't carry, has events out of order or past three days, or orders a bus to wait over a day or rest at more than 8 stops.
 
 ## The code
 
 site/src/rules/ has the rules and their claims, with no vars or views. Start with bus.stet,
-manifest.stet and rehearsal.stet. hours.stet and sightings.stet are only for proofs, and carry what one
+manifest.stet and rehearsal.stet. A passenger list goes through spreadsheet.stet and then seating.stet.
+hours.stet and sightings.stet are only for proofs, and carry what one
 minute does to a bus (`is_one_minute`) over a whole night. The state is in console.stet, playback.stet
 and proposal.stet, and site/src/views/ draws it.
 
-It uses Stet's look, icons, data_table, undo, dialog, toasts, tabs, tooltips and shortcuts. It leaves
+It uses Stet's look, icons, data_table, undo, dialog, toasts, tabs, tooltips, shortcuts and the file
+button of uploads, but not its queue or drop zone, since one file is read and none is sent. It leaves
 out extra/zoomable, since the road fits a desktop and only has to scroll sideways on a phone,
 extra/panes, since the page scrolls as one, and combobox, since the passenger table has its own search.
