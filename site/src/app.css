@@ -7,6 +7,10 @@ h1 { color: var(--chosen); font-size: 20px }
 main { display: grid; grid-template-columns: minmax(0, 1fr); gap: 12px; align-items: start }
 aside { display: grid; gap: 12px; outline: none }
 
+@media (max-width: 440px) {
+  .tools button { gap: 4px; padding-inline: 6px }
+}
+
 @media (min-width: 1240px) {
   main { grid-template-columns: minmax(0, 1fr) 330px; grid-template-rows: auto auto 1fr }
   .top { grid-column: 1 / -1 }

@@ -186,3 +186,9 @@ test "the closed Keyboard panel has as much space around its title as another pa
   // The rest is the title's one line of 14 px text.
   expect 14.0 <= tab.bounding_box(css("details")).height - 2.0 * space <= 22.0
 }
+
+test "on a phone, the buttons at the top share one row" {
+  tab = open_tab("/")
+  tab.resize(390, 800)
+  expect tab.bounding_box("Undo").y == tab.bounding_box("Set up").y
+}
