@@ -79,12 +79,12 @@ added to, and a passenger list against the seats each time that it's made or rea
 ## The code
 
 site/src/rules/ has the rules and their claims, with no vars or views. Start with bus.stet,
-manifest.stet and rehearsal.stet. A passenger list goes through spreadsheet.stet and then seating.stet.
-hours.stet and sightings.stet are only for proofs, and carry what one
-minute does to a bus (`is_one_minute`) over a whole night. The state is in console.stet, playback.stet
-and proposal.stet, and site/src/views/ draws it.
+manifest.stet and rehearsal.stet. A passenger list goes through spreadsheet.stet and then
+seating.stet. hours.stet and sightings.stet are only for proofs, and carry what one minute does to a
+bus (`is_one_minute`) over a whole night. The state is in console.stet, playback.stet and
+proposal.stet, and site/src/views/ draws it.
 
-It uses Stet's look, icons, data_table, undo, dialog, toasts, tabs, tooltips, shortcuts and the file
-button of uploads, but not its queue or drop zone, since one file is read and none is sent. It leaves
-out extra/zoomable, since the road fits a desktop and only has to scroll sideways on a phone,
-extra/panes, since the page scrolls as one, and combobox, since the passenger table has its own search.
+It uses Stet's look, icons, data_table, undo, dialog, toasts, tabs, tooltips, shortcuts and uploads,
+of which it needs only the file button, since no file is sent anywhere. It leaves out extra/zoomable,
+since the road fits a desktop and only has to scroll sideways on a phone, extra/panes, since the page
+scrolls as one, and combobox, since the passenger table has its own search.
