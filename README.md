@@ -16,6 +16,7 @@ written in Stet, whose pages are experimental.
 - The tabs have the latest safe departure of each bus from each stop, a chart of the bays, and where every passenger is.
 - **Set up** changes the hours and the tickets sold, or takes the club's own passenger list, from a CSV file or pasted rows. The rehearsal is saved in the browser, and a change can be undone until the page is reloaded.
 - **Download the list**, on the Passengers tab, gives everybody with their booked bus. **Print bus sheets** shows a page for each bus's captain, as things stand at the minute on the clock.
+- **Add a relative**, beside each family on that tab, sells a late ticket and keeps the night that she has rehearsed.
 
 ## The rules
 
@@ -46,7 +47,7 @@ added to, and a passenger list against the seats each time that it's made or rea
 
 ## The passenger list
 
-- The first row that isn't blank names the columns, in any order or case: name, family and bus, or nome, família and ônibus. Only name is required. If two columns have one meaning, the first counts.
+- The first row that isn't blank names the columns, in any order or case: name, family and bus, or nome, família and ônibus, which may also be spelled familia and onibus. Only name is required. If two columns have one meaning, the first counts.
 - That row also decides whether cells are separated by commas, semicolons or tabs. If it has just one cell, a comma or a semicolon is part of a name. Cells may be quoted. Other columns, blank rows, a byte order mark and spaces around a cell are ignored.
 - Each further row is one passenger, even if names repeat. Rows with the same family, ignoring case, are one family, spelled as in its first row. A blank family travels alone. The bus is 1 to 12, or blank.
 - If any member names a bus, the whole family rides it. The others are seated largest first, ties in the list's order, each on the bus with the most free seats, ties to the lowest number.
@@ -57,6 +58,15 @@ added to, and a passenger list against the seats each time that it's made or rea
 - Staggering counts late fans, and not late buses.
 - The download is UTF-8 with a byte order mark, and has semicolons, as a spreadsheet in Brazil expects. A cell that a spreadsheet would run or change gets a ' in front, which loading takes off.
 - Each bus's sheet, a relief bus's too, starts a new A4 page. It has the stops that the bus has yet to leave, a box for everybody aboard, and its pickups to come. Lone fans share one heading. Fans standing at stops go on one last sheet, which runs on if there are very many, as would a full bus of names too long for half a page's width. In the minute that a bus pulls out, it has yet to leave, and a pickup's time is when the fans are aboard.
+
+## Late tickets
+
+- A late ticket adds exactly one passenger, as the last member of the family that she chose, as if they had been on the list from the start. It drops no event, moves nobody else, and leaves the clock at its minute. It's one step for Undo, and survives a reload, *Start over* and new hours.
+- The name can't be blank, and may repeat another. A lone fan with no family name needs one, which can't be blank or, ignoring case, another family's. Spaces around either are ignored.
+- The newcomer needs a seat wherever the family goes, all night. So a ticket is refused if the family's booked bus is full, or if one more would cost anybody their seat in a rescue that she has sent, even one that's later than the clock. The page names the bus and the rescue's time. It never reseats anyone to make room.
+- It's refused too if another tab has changed that family since she opened the form.
+- A refusal keeps what she typed and changes nothing, and neither does Cancel.
+- With their first late ticket, the made-up passengers become her own list.
 
 ## What the brief left open
 
