@@ -4,10 +4,10 @@ import unicode
 import ./club { Booking, ClubBus, PassengerList }
 import ./seating { BusCell, Fault, Refusal, Row }
 
-table Column | portuguese: Str {
-  name       | "nome"
-  family     | "família"
-  bus        | "ônibus"
+table Column | portuguese: Str | unaccented: Str {
+  name       | "nome"          | "nome"
+  family     | "família"       | "familia"
+  bus        | "ônibus"        | "onibus"
 }
 
 // The tab comes first, so that a list with one column keeps the commas in its names.
@@ -67,7 +67,8 @@ fn columns_named(text: Str, separator: csv.Separator) -> (Bool, Int) {
 }
 
 fn Column.place_in(self, header: [Text]) -> Size? {
-  header.map(cell => unicode.name_key(cell)).find_where(key => key == @name or key == @portuguese)
+  keys = header.map(cell => unicode.name_key(cell))
+  keys.find_where(key => key == @name or key == @portuguese or key == @unaccented)
 }
 
 fn read_bus(cell: Str) -> BusCell {

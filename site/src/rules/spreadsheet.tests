@@ -23,10 +23,17 @@ test "the first row gives the separator and the columns, in any order, case or l
     "name,family,bus\nAna,Silva,7",
     "BUS\tFamily\t Name \n7\tSilva\tAna",
     "O\u{302}NIBUS;Rua, nº, bairro, cidade, CEP;\"nome\";FAMÍLIA\n07;A, 1;\u{a0}Ana ; \"Silva\" ",
+    "Onibus,nome,FAMILIA\n7,Ana,Silva",
+    "nome;familia;família;ônibus;onibus\nAna;Silva;Dias;7;8",
     "name,\"a;b;c;d;e\",family,bus,name\nAna,,Silva,7,Bia,more",
     "\n;;\nname;family;bus\n\n \nAna;Silva;7\n;;\n",
   )
   expect read(text) == [Booking { surname: "Silva", members: ["Ana"], bus: 6 }]
+}
+
+test "accents still tell one family from another" {
+  expect read("nome;familia\nAna;Conceição\nBia;Conceicao").map(booking => booking.surname)
+    == ["Conceição", "Conceicao"]
 }
 
 test "a name keeps its commas and its quotes" {

@@ -52,6 +52,14 @@ test "a faulty list changes nothing, and a sound one in its place can be undone"
   expect tab.texts(css(".entry")) == ["21:40 Bus 6 held 15 min"]
 }
 
+test "headings without their accents keep a family together, on its bus" {
+  tab = open_tab("/")
+  paste_list(tab, "Nome;FAMILIA;Onibus\nAna;Silva;3\nCaio;Silva;\nBia;Silva;")
+  expect tab.texts(css(".total"))
+    == ["3 passengers in 1 family. Applying the list starts the night over."]
+  expect loads(tab) == "0 0 3 0 0 0 0 0 0 0 0 0"
+}
+
 fn families_of_five(count: Int) -> Text {
   "name,family\n" + List.filled_by(count * 5, fan => "Fan {fan},F{fan / 5 + 1}\n").join("")
 }
