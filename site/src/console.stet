@@ -28,9 +28,7 @@ pub live setup = @saved.value.setup
 pub live events = @saved.value.events
 pub live escort = @setup.escort_minute()
 
-live fans_per_bus = @setup.fans_per_bus
-live own_list = @setup.own_list
-pub live bookings: List<club.Booking> = @own_list else club.bookings(@fans_per_bus)
+pub live bookings = @setup.bookings()
 live line_up = club.line_up(@bookings)
 
 // The forecast uses only what has happened by now, so winding back shows what was known then.

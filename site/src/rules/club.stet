@@ -53,6 +53,8 @@ pub Setup is Json
 // Everywhere else, a time is the number of minutes since the first bus left.
 pub fn Setup.escort_minute(self) -> Size { @escort - @start }
 
+pub fn Setup.bookings(self) -> List<Booking> { @own_list else bookings(@fans_per_bus) }
+
 pub fn Setup.has_same_crowd(self, other: Setup) -> Bool {
   @own_list == other.own_list and (@own_list is not none or @fans_per_bus == other.fans_per_bus)
 }
