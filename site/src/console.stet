@@ -4,6 +4,7 @@ import extra/undo
 import widgets/toasts
 import ./playback
 import ./rules/club
+import ./rules/late_ticket { Ticket }
 import ./rules/outcome { Outcome }
 import ./rules/rehearsal { Change, Event, Rehearsal, most_events, most_relief_buses }
 import ./words
@@ -100,6 +101,13 @@ pub fn set_up(chosen: club.Setup, is_list_loaded: Bool = false) {
   })
 
   report_dropped(before)
+}
+
+// The events and the clock stay as they are. A refusal changes nothing.
+pub fn sell(ticket: Ticket) {
+  before = snapshot()
+  @saved.change(it => it = late_ticket.sell(it, ticket))
+  @history.record(before)
 }
 
 fn report_dropped(before: Snapshot) {

@@ -3,12 +3,14 @@ import fields
 import icons { Icon }
 import extra/data_table { DataTable }
 import ../console
+import ../playback
 import ../rules/manifest { Family }
 import ../rules/route
 import ../rules/spreadsheet
 import ../words
+import ./relative { RelativeDialog }
 
-data Row { id: Int, surname: Text, members: Text, size: Int, place: Text, status: Text }
+data Row { id: Size, surname: Text, members: Text, size: Int, place: Text, status: Text }
 Row is fields.Fields
 
 fn row_of(id: Size) -> Row {
@@ -40,6 +42,7 @@ fn download() {
 }
 
 pub view Passengers() {
+  var adding_to: Size? = none
   live families = console.trip.manifest.families
   live at_stops =
     @families.filter(family => family.place is :at_stop(_)).sum(family => Int(family.size))
@@ -52,8 +55,14 @@ pub view Passengers() {
     data_table.column("size", "Seats", searchable: false),
     data_table.column("place", "Where", filter: true),
     data_table.column("status", "Status", filter: true),
+    data_table.actions_column("Late ticket", width: 140),
   ]
   live table = data_table.table(@rows, row => "{row.id}", @columns, default_sort: "surname")
+
+  fn add_relative(family: Size) {
+    playback.pause()
+    @adding_to = family
+  }
 
   <div class="row">
     <p class="head-count muted">
@@ -63,5 +72,22 @@ pub view Passengers() {
       <Icon name={icons.download}/> "Download the list"
     </button>
   </div>
-  <DataTable table={@table} label="Passengers"/>
+  <DataTable table={@table} label="Passengers">
+    view cell(row, field) {
+      if field == "actions" {
+        <button
+          class="small"
+          aria-label="Add a relative to {row.surname}, {row.place}"
+          on.click={add_relative(row.id)}
+        >
+          "Add a relative"
+        </button>
+      } else {
+        "{@table.cell_text(row, field)}"
+      }
+    }
+  </DataTable>
+  if @adding_to is some(family) {
+    <RelativeDialog family={family} on.close={@adding_to = none}/>
+  }
 }

@@ -13,19 +13,19 @@ test "a family can be followed from its bus, to a stop, to another bus" with tes
   tab.type(css("input[type=search]"), "{booking.surname} {booking.members.join(" ")}")
   wait(1s)
   who: List<Text> = [booking.surname, booking.members.join(", "), "{booking.members.size}"]
-  expect tab.texts(css("td")) == who + ["Bus 1", "As booked"]
+  expect tab.texts(css("td")) == who + ["Bus 1", "As booked", "Add a relative"]
 
   tab.type("Time", "190")
   tab.click("Break it down")
-  expect tab.texts(css("td")) == who + ["Perdões stop", "Stranded"]
+  expect tab.texts(css("td")) == who + ["Perdões stop", "Stranded", "Add a relative"]
   expect tab.is_visible("Head count at 00:50: 408 on buses and 36 at stops.")
 
   tab.click("Use only relief buses")
   tab.click("Send this rescue")
-  expect tab.texts(css("td")) == who + ["Perdões stop", "Waiting for Bus 13"]
+  expect tab.texts(css("td")) == who + ["Perdões stop", "Waiting for Bus 13", "Add a relative"]
 
   tab.type("Time", "{190 + 45 + 8}")
-  expect tab.texts(css("td")) == who + ["Bus 13", "Moved from Bus 1"]
+  expect tab.texts(css("td")) == who + ["Bus 13", "Moved from Bus 1", "Add a relative"]
   expect tab.is_visible("Head count at 01:43: 444 on buses and 0 at stops.")
 }
 
@@ -36,22 +36,13 @@ test "lone fans are listed under their own names, even if they share one" with t
   expect steps.passenger_rows(tab) == steps.short_list_rows
 }
 
-fn download_and_open(tab: BrowserTab) {
-  tab.click("Passengers")
-  tab.click("Download the list")
-  file = tab.downloads()[0]
-  expect file.name == "passengers.csv" and file.body.starts_with([0xef, 0xbb, 0xbf])
-  tab.click("Set up")
-  steps.open_file(tab, file.body)
-}
-
 test "the download has the buses as booked, even after a rescue" with test_tabs {
   tab = open_tab("/")
   steps.rescue_bus_1_of_the_short_list(tab)
   tab.type("Time", "180")
   expect steps.passenger_rows(tab)
     .has("Conceição | Ana, Davi, Elisa | 3 | Bus 8 | Moved from Bus 1")
-  download_and_open(tab)
+  steps.download_and_open(tab)
   expect tab.texts(css(".total strong")) == ["8 passengers"]
   tab.click("Apply")
   expect steps.passenger_rows(tab) == steps.short_list_rows
@@ -60,7 +51,7 @@ test "the download has the buses as booked, even after a rescue" with test_tabs 
 test "the made-up passengers can be downloaded and loaded" with test_tabs {
   tab = open_tab("/")
   made_up = steps.passenger_rows(tab)
-  download_and_open(tab)
+  steps.download_and_open(tab)
   expect tab.has_text(css(".total"), "444 passengers in 153 families.")
   tab.click("Apply")
   expect tab.is_visible("330 of 444") and steps.passenger_rows(tab) == made_up

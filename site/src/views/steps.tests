@@ -18,6 +18,15 @@ pub fn open_file(tab: BrowserTab, contents: [u8]) {
   tab.type(css("input[type=file]"), "list.csv")
 }
 
+pub fn download_and_open(tab: BrowserTab) {
+  tab.click("Passengers")
+  tab.click("Download the list")
+  file = tab.downloads()[0]
+  expect file.name == "passengers.csv" and file.body.starts_with([0xef, 0xbb, 0xbf])
+  tab.click("Set up")
+  open_file(tab, file.body)
+}
+
 pub fn break_down(tab: BrowserTab, bus: Str, minute: Int) {
   tab.type("Time", "{minute}")
   tab.click(bus)
@@ -33,7 +42,7 @@ pub fn rescue_bus_1_of_the_short_list(tab: BrowserTab) {
 
 pub fn passenger_rows(tab: BrowserTab) -> List<Text> {
   tab.click("Passengers")
-  tab.texts(css("[aria-label='Details'] td")).chunks(5).map(row => row.join(" | "))
+  tab.texts(css("[aria-label='Details'] td:not(:has(button))")).chunks(5).map(row => row.join(" | "))
 }
 
 pub const short_list_rows: List<Text> = [
