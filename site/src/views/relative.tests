@@ -1,5 +1,10 @@
+import json
 import test_tabs { BrowserTab, css, open_tab, role, wait }
+import ../rules/club
+import ../rules/rehearsal { Event, Rehearsal }
+import ../rules/rescue { Rescue, Transfer }
 import ../rules/samples { short_list }
+import ../rules/spreadsheet
 import ./steps { apply_list, break_down, passenger_rows, short_list_rows }
 
 with test_tabs
@@ -107,4 +112,133 @@ test "the form pauses the clock" {
   add(tab, "Rita")
   wait(3s)
   expect clock(tab) == "21:44" and tab.is_visible("9 of 9")
+}
+
+fn find(tab: BrowserTab, family: Str) {
+  tab.click("Passengers")
+  tab.type(css("input[type=search]"), family)
+  wait(1s)
+}
+
+test "a made-up family's relative keeps the clock and the later events, and makes the list hers" {
+  set_time_limit(120s)
+  tab = open_tab("/")
+  tab.click("Stagger the rests")
+  tab.type("Time", "120")
+  tab.click("Bus 2")
+  tab.click("Hold it 15 min")
+  events = tab.texts(css(".entry"))
+  tab.type("Time", "60")
+  find(tab, "Machado Conceição")
+  open_form(tab, "Machado Conceição, Bus 6")
+  add(tab, "Rita")
+  expect clock(tab) == "22:40" and not tab.has_text(css("body"), "Undo puts")
+  expect not tab.has_text(css("body"), "dropped")
+
+  tab.type("Time", "120")
+  expect events.size == 2 and tab.texts(css(".entry")) == events
+  expect tab.texts(css(".verdict dd"))[..2] == ["445 of 445", "07:10"]
+  tab.click("Set up")
+  expect tab.is_visible("Your list of 445 passengers is in use.")
+
+  // New hours keep both the ticket and the night.
+  tab.type("Escort", "{(24 + 9) * 60}")
+  tab.click("Apply")
+  expect tab.is_visible("445 of 445") and tab.texts(css(".entry")) == events
+  tab.click("Undo")
+  tab.click("Start over")
+  expect tab.is_visible("330 of 445") and tab.has_text(css("body"), "dropped")
+
+  for _ in 0..2 { tab.click("Undo") }
+  expect clock(tab) == "22:40" and tab.texts(css(".entry")) == events
+  tab.click("Set up")
+  expect tab.value("Tickets") == "37"
+}
+
+test "a relative is rescued with the family, and is downloaded on the booked bus" {
+  set_time_limit(120s)
+  tab = open_tab("/")
+  apply_list(tab, short_list)
+  break_down(tab, "Bus 1", 60)
+  tab.click("Send this rescue")
+  expect tab.texts(css(".ride")) == ["Bus 8 takes 3 at km 71, by 23:12"]
+  open_form(tab, "Conceição, Bus 1")
+  add(tab, "Rita")
+  expect tab.texts(css(".ride")) == ["Bus 8 takes 4 at km 71, by 23:12"]
+  expect tab.is_visible("9 of 9")
+
+  four = "Conceição | Ana, Davi, Elisa, Rita | 4"
+  tab.type("Time", "0")
+  expect passenger_rows(tab)[3] == "{four} | Bus 1 | As booked"
+  tab.type("Time", "180")
+  expect passenger_rows(tab)[3] == "{four} | Bus 8 | Moved from Bus 1"
+  tab.click("Download the list")
+  expect spreadsheet.read(tab.downloads()[0].body.utf8_lossy())[2]
+    == club.Booking { surname: "Conceição", members: ["Ana", "Davi", "Elisa", "Rita"], bus: 0 }
+}
+
+test "a full bus is refused, and the made-up passengers stay made up" {
+  set_time_limit(120s)
+  tab = open_tab("/")
+  tab.store(:local, "rehearsal", `{"setup":{"fans_per_bus":44}}`)
+  family = club.bookings(44)[0].surname
+  find(tab, family)
+  open_form(tab, "{family}, Bus 1")
+  add(tab, "Rita")
+  expect refusal(tab) == ["Bus 1 is full: all 44 of its seats are booked."]
+  expect tab.value("Name") == "Rita" and tab.is_disabled("Undo")
+  expect tab.stored(:local, "rehearsal") == `{"setup":{"fans_per_bus":44}}`
+}
+
+test "a ticket that would overfill a later rescue is refused" {
+  set_time_limit(120s)
+  tab = open_tab("/")
+
+  // Bus 8 has just the two seats that the Silvas need.
+  rows = "name,family,bus\nAna,Silva,1\nCaio,Silva,1\n" + "Bia,Dias,8\n".repeat(42)
+  sent = Rescue { transfers: [Transfer { family: 0, bus: 7 }] }
+  tab.store(:local, "rehearsal", json.encode(Rehearsal {
+    setup: club.Setup { own_list: spreadsheet.read(rows) },
+    events: [
+      Event { minute: 60, change: :break_down(0) },
+      Event { minute: 60, change: :rescue(sent) },
+    ],
+  }))
+
+  tab.type("Time", "60")
+  expect tab.texts(css(".ride")) == ["Bus 8 takes 2 at km 71, by 23:12"]
+  tab.type("Time", "0")
+  saved = tab.stored(:local, "rehearsal")
+  for row in ["Silva, Bus 1", "Dias, Bus 8"] {
+    open_form(tab, row)
+    add(tab, "Rita")
+    expect refusal(tab) == [
+      "The rescue sent at 22:40 fills Bus 8, so one more passenger would leave somebody stranded.",
+    ]
+    expect tab.value("Name") == "Rita" and tab.stored(:local, "rehearsal") == saved
+    tab.click("Cancel")
+  }
+}
+
+test "two tabs can each sell a ticket, and keep the other's events" {
+  set_time_limit(120s)
+  (first, second) = (open_tab("/"), open_tab("/"))
+  apply_list(first, short_list)
+  open_form(first, "Silva, Bus 3")
+  second.click("Hold it 15 min")
+  open_form(second, "Conceição, Bus 1")
+  add(second, "Rui")
+  add(first, "Rita")
+  expect second.is_visible("10 of 10") and second.count(css(".entry")) == 1
+}
+
+test "a form that was left open doesn't add to the family that another tab has put in its place" {
+  set_time_limit(120s)
+  (first, second) = (open_tab("/"), open_tab("/"))
+  apply_list(first, short_list)
+  open_form(first, each("Silva, Bus 3", "Conceição, Bus 1"))
+  apply_list(second, "name,family\nBia,Dias")
+  add(first, "Rita")
+  expect refusal(first) == ["Another tab has changed this family. Cancel, and choose it again."]
+  expect first.value("Name") == "Rita" and second.is_visible("1 of 1")
 }
