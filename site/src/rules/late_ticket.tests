@@ -1,5 +1,4 @@
 import json
-import ./club { Setup }
 import ./rehearsal { Change, Event }
 import ./rescue { Rescue, Transfer }
 import ./samples { short_list }

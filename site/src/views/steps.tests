@@ -42,7 +42,9 @@ pub fn rescue_bus_1_of_the_short_list(tab: BrowserTab) {
 
 pub fn passenger_rows(tab: BrowserTab) -> List<Text> {
   tab.click("Passengers")
-  tab.texts(css("[aria-label='Details'] td:not(:has(button))")).chunks(5).map(row => row.join(" | "))
+  tab.texts(css("[aria-label='Details'] td:not(:has(button))"))
+    .chunks(5)
+    .map(row => row.join(" | "))
 }
 
 pub const short_list_rows: List<Text> = [
