@@ -25,6 +25,7 @@ The proofs cover every minute of any rehearsal, as `play` works it out for the p
 | Rule | Proved | Only tested |
 |-|-|-|
 | A list is taken whole or not at all. | If a list is taken, each of its rows is exactly one passenger, booked with their whole family, on any bus that one of them names, and the seating overfills no bus. Faulty rows are found just when there's a blank name, a bad bus or a second bus for a family. Each booking sets out whole, on its bus. | Reading the text into rows, and which spellings are one family. Which rows the faults name, that a sound list that fits is taken, and which bus the seating rule picks, which is compared with a slow model. That a refused list changes nothing, and that a download loads back the same. |
+| A late ticket adds one passenger, drops no event and moves nobody else. | If a ticket is sold, the family that she chose has the newcomer as its last member, on the same bus, and every other booking, the hours and the events are as they were. A new family name isn't empty or another family's. With all of her events played, each family is at every minute in the same place as before, and waiting for the same bus. That last part is checked on every sale, by playing the night both ways, and the proof is that the check misses nothing. | That a ticket is sold whenever there's a seat all night, which is compared with a slow model, and the reason for a refusal. That the buses' times don't change, nor the forecasts for earlier minutes. That the page passes the family that she pressed, keeps the clock, and saves, undoes and redoes the ticket. |
 | The sheets have one box for each passenger. | Each family is listed once for the bus or the stop where it is at that minute, and nowhere else. | That the page draws a box for each of its members, and the stops and the pickups. That the paper is A4, in black on white, with 44 passengers on a page. |
 | Every passenger is on one bus or at one known stop. | A family has exactly one place, which is a stop or a bus that exists. Every minute has all the families that set out. | That every made-up ticket becomes a passenger. |
 | Only the stranded move. | A family only leaves a stop or a broken bus, for a place that's no further back and under 1½ km on. A bus can be sent for a stranded family with no ride just when it's under way, has the seats and hasn't gone by. The night never ends with a family still waiting for a bus that was sent. | That a proposed rescue has a seat for everyone, and gets them to the meeting point. |
@@ -90,9 +91,9 @@ added to, and a passenger list against the seats each time that it's made or rea
 
 site/src/rules/ has the rules and their claims, with no vars or views. Start with bus.stet,
 manifest.stet and rehearsal.stet. A passenger list goes through spreadsheet.stet and then
-seating.stet. hours.stet and sightings.stet are only for proofs, and carry what one minute does to a
-bus (`is_one_minute`) over a whole night. The state is in console.stet, playback.stet and
-proposal.stet, and site/src/views/ draws it.
+seating.stet, and late_ticket.stet adds to one. hours.stet and sightings.stet are only for proofs,
+and carry what one minute does to a bus (`is_one_minute`) over a whole night. The state is in
+console.stet, playback.stet and proposal.stet, and site/src/views/ draws it.
 
 It uses Stet's look, icons, data_table, undo, dialog, toasts, tabs, tooltips, shortcuts and uploads,
 of which it needs only the file button, since no file is sent anywhere. It leaves out extra/zoomable,
