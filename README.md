@@ -20,28 +20,29 @@ written in Stet, whose pages are experimental.
 
 ## The rules
 
-The proofs cover every minute of any rehearsal, as `play` works it out for the page.
+The proofs cover every minute of any rehearsal. They're about the simulated road, where a bus keeps its
+speed, and a stop with no free bay only makes a rest longer.
 
 | Rule | Proved | Only tested |
 |-|-|-|
-| A list is taken whole or not at all. | If a list is taken, each of its rows is exactly one passenger, booked with their whole family, on any bus that one of them names, and the seating overfills no bus. Faulty rows are found just when there's a blank name, a bad bus or a second bus for a family. Each booking sets out whole, on its bus. | Reading the text into rows, and which spellings are one family. Which rows the faults name, that a sound list that fits is taken, and which bus the seating rule picks, which is compared with a slow model. That a refused list changes nothing, and that a download loads back the same. |
-| A late ticket adds one passenger, drops no event and moves nobody else. | If a ticket is sold, the family that she chose has the newcomer as its last member, on the same bus, and every other booking, the hours and the events are as they were. A new family name isn't empty or another family's. With all of her events played, each family is at every minute in the same place as before, and waiting for the same bus. That last part is checked on every sale, by playing the night both ways, and the proof is that the check misses nothing. | That a ticket is sold whenever there's a seat all night, which is compared with a slow model, and the reason for a refusal. That the buses' times don't change, nor the forecasts for earlier minutes. That the page passes the family that she pressed, keeps the clock, and saves, undoes and redoes the ticket. |
+| A list is taken whole or not at all. | If a list is taken, each row that was read is exactly one passenger, booked with their whole family. If one of them names a bus, that's their bus, and the seating overfills none. Rows are called faulty if, and only if, there's a blank name, a bad bus or a second bus for a family. Each booking sets out whole, on its bus. | Reading the text into rows and columns, so no proof says that every line of her list becomes a passenger. Which spellings are one family, and what it's called. Which rows the faults name, that a sound list that fits is taken, and which bus the seating rule picks, which is compared with a slow model. That a refused list changes nothing, and that a download loads back the same. |
+| A late ticket adds one passenger, drops no event and moves nobody else. | If a ticket is sold, the family that she chose has the newcomer as its last member, on the same bus, and every other booking, the hours and the events are as they were. A new family name isn't empty or another family's. That nobody moves is checked on every sale, by playing the night with and without the newcomer. The check is proved to catch any family that's in another place, or waiting for another bus, at any minute. | That the check plays all of her events. That a blank name is refused. That a ticket is sold whenever there's a seat all night, which is compared with a slow model, and the reason for a refusal. That the buses' times don't change, nor the forecasts for earlier minutes. That the page passes the family that she pressed, keeps the clock, and saves, undoes and redoes the ticket. |
 | The sheets have one box for each passenger. | Each family is listed once for the bus or the stop where it is at that minute, and nowhere else. | That the page draws a box for each of its members, and the stops and the pickups. That the paper is A4, in black on white, with 44 passengers on a page. |
 | Every passenger is on one bus or at one known stop. | A family has exactly one place, which is a stop or a bus that exists. Every minute has all the families that set out. | That every made-up ticket becomes a passenger. |
-| Only the stranded move. | A family only leaves a stop or a broken bus, for a place that's no further back and under 1½ km on. A bus can be sent for a stranded family with no ride just when it's under way, has the seats and hasn't gone by. The night never ends with a family still waiting for a bus that was sent. | That a proposed rescue has a seat for everyone, and gets them to the meeting point. |
-| The escort comes before the cost of a relief bus. | By the search's count of who is late, no rescue on offer beats the proposal, and it only hires more than *Use spare seats first* if that saves somebody. Of the plans that it's chosen from and the night can hire for, it has the fewest late, and then the fewest relief buses. | That the search counts the late as the forecast does, and is told how many relief buses are left. Which plans it tries, and that no other bus would do better for a single stranded family. That the panel shows and sends the rescue that she chose. |
+| Only the stranded move. | A family only changes place if it's at a stop or on a broken bus, and its new place is level with it or under 1½ km ahead. A bus can be sent for a family that needs a ride if, and only if, it's under way, has the seats and hasn't gone by. No family is left waiting for that bus when the night ends, though they're stranded again if it breaks down. | That a proposed rescue has a seat for everyone, and gets them to the meeting point. |
+| The escort comes before the cost of a relief bus. | Of the plans that the search compares, within the night's limit on relief buses, the proposal has the fewest fans late, and then the fewest relief buses. Neither of her other choices has fewer late, and the proposal only hires more than *Use spare seats first* if that gets more fans in on time. All of this goes by the search's own count of who is late. | That the search counts the late as the forecast does, and is told how many relief buses are left. Which plans it tries, and that no other bus would do better for a single stranded family. That the panel shows and sends the rescue that she chose. |
 | No bus is overfilled. | No bus has more people than seats, counting those that it has promised to pick up. | That there are 44 seats. |
-| A transfer never splits a family. | Passengers have no place apart from their family's, and no family ever changes size. | |
-| No plan skips a driver's rest. | Whatever its orders, no bus moves for over 4 hours without standing still for 30 minutes on end. The searches never time a plan as quicker than its driving and its required rests. | That a hold or a pickup doesn't count as that rest, and where each rest is taken. |
+| A transfer never splits a family. | Passengers have no place apart from their family's, and no family changes size during the night. | |
+| No plan skips a driver's rest. | Whatever its orders, no bus moves for over 4 hours without standing still for 30 minutes on end. The forecast that times a suggested plan never has a bus in sooner than its driving and its required rests allow. | That a hold or a pickup doesn't count as that rest, and where each rest is taken. |
 | A stop has only so many bays. | No stop has more buses in its bays than it has bays, and a bus only overflows if working buses have them all. | Which bus gets the last bay, and that an overflow takes an hour. |
-| The forecast's times are the night's. | An arrival is the first minute that the bus is in. Each stop that it leaves has a minute when it pulled out, and the latest safe departure for the bus as it was then. Each fan is counted once, and as on time just when their bus is working and in by the escort. A bus is only counted as late if it ends the night with somebody on it. | When a bus reaches each stop, when its rest ends, and the forecast's other figures. The times are compared with a timetable that's worked out another way. |
-| The latest safe departure is safe. | A bus that leaves by then makes the escort, whatever happens to the others, unless a later change names that bus. That holds in the searches' forecasts too. | That a minute later isn't safe, so that the time isn't needlessly early. |
+| The forecast's times are the night's. | An arrival is the first minute that the bus is in. For each stop that it leaves, the forecast has the minute that it pulls out, and its latest safe departure, worked out in that minute. Each fan is counted once, and is on time if, and only if, their bus is working and in by the escort. A bus is only counted as late if it ends the night with somebody on it. | When a bus reaches each stop, when its rest ends, and the forecast's other figures. The times are compared with a timetable that's worked out another way. |
+| The latest safe departure is safe. | A bus that leaves by then makes the escort, whatever happens to the others, unless she later holds it, breaks it down, changes its plan or sends it on a rescue. | That a minute later isn't safe, so that the time isn't needlessly early. |
 
-**Where the proofs stop.** The searches for rests and for rescuers, which events the page passes to `play`,
-and all that it draws are only tested. So is that a breakdown, a hold or a new plan takes effect at all.
-Both searches are bounded, and can miss a better plan, such as one that hires fewer buses for several
-breakdowns. The claims take the table of towns, and a bus's own account of its position, activity and
-spare seats, as given. They say nothing about a call that panics or never ends.
+**Where the proofs stop.** These are only tested: the searches for rests and for rescuers, which of her
+events the page plays, and all that it draws. So is that a breakdown, a hold, a new plan or a rescue takes
+effect at all. Both searches can miss a better plan, so a relief bus may be hired when a tighter packing
+would have seated everyone. The proofs take as given the table of towns, and the code that says where a
+bus is, what it's doing and how many seats it has spare. They don't rule out a panic or a hang.
 
 **Checked at run time.** A rehearsal is checked against the limits below each time that it's read or
 added to, and a passenger list against the seats each time that it's made or read. The rescue search panics if the trip refuses one of its transfers.
