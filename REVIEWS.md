@@ -75,3 +75,58 @@ All of these were seen, and the README allows them.
 
 Also noticed: once the escort has left, the rescue search counts fans who arrived in time as late,
 unlike the forecast. No way was found for that to show on the page.
+
+## 2027-01-08, second review, at e057cd7
+
+**Tried,** where the first review didn't look. On the built page in Chromium: 3,000 random steps across
+two tabs with dialogs left open, comparing the tabs' logs, the sheets' boxes and each sent rescue with its
+proposal; Back to a tab that another had changed; clicks while the clock runs; keys after a button has gone; the
+passenger table's search, filter and pages as its rows change; the sheets' times under a tight escort; UTF-16,
+very wide and very long files; and nights of 44 relief buses and of 500 changes. On the rules alone: 24 odd
+lists, 1,028 proposals against a rival rescue, and 474 staggerings, mostly after breakdowns or with empty
+buses. Nothing panicked, no box was lost, every rescue ended as its panel said, and staggering was never seen
+to make more fans late. The first review's bugs weren't tried again, and the code hasn't changed since.
+
+### Bugs
+
+One was found, and it's minor.
+
+1. **Blank rows at the end of a file freeze Set up.** A spreadsheet whose whole columns were formatted
+   can be saved with all 1,048,576 of its rows. Make such a file, of 5 MB, and open it in Set up:
+
+       rows = ["Nome;Telefone;Família;Ônibus"] + [f"Fan {i};9999;F{i // 4};" for i in range(400)]
+       rows += [";;;"] * (1048576 - len(rows))
+       open("list.csv", "w", encoding="utf-8", newline="").write("\r\n".join(rows) + "\r\n")
+
+   It should be ready to correct in a few seconds, since blank rows are ignored, and the same 400 fans
+   open in 0.2 s without them. The page froze for 34 to 43 s, then for 20 s when the cursor was put in
+   the box, and for 6 to 8 s at each key. So mending one name takes about two minutes. The list is read
+   rightly. With 65,536 rows, it takes under 3 s to open and 0.4 s a key.
+
+### For the owner to decide
+
+All of these were seen, each from a fresh page, and the README doesn't rule them out. The first three
+matter most.
+
+- **Should a captain's sheet give a "safe" time that falls inside a required rest?** Set the escort to
+  07:15, stagger, and print. Bus 12 rests at Perdões from 00:53 to 01:23, and the page calls that rest
+  required. Its sheet says "Latest safe departure 01:08" beside "Until 01:23", so a captain who obeys the
+  first gives the driver 15 minutes. The whole rest gets the bus in at 07:00, in time. The sheet has no
+  warning mark, and doesn't say that the rest comes first. SPEC.md says that no suggested plan skips a
+  rest. The forecast skips none, but the captain may take this column for the plan.
+- **Should a row that doesn't match its headings be a fault?** Each of these is taken with no warning:
+  - Under `Nome;Família;Ônibus`, `Ana;Silva;3` and `Caio;Silva;3`, paste the spreadsheet row Rita, Silva, 3,
+    which has tabs. She becomes a lone fan called "Rita Silva 3" on Bus 1, away from her family on Bus 3.
+    Opening a CSV file and pasting a few more rows into the box is enough for this.
+  - Under `Nome,Endereço,Família`, the rows `Ana,Rua A, 10,Silva` and `Caio,Rua B, 10,Dias` have a cell too
+    many. Ana and Caio become one family, called "10".
+  - Under `Nome;Família`, a repeat of that heading and the footer `Total: 2;` each get a seat.
+- **Is it acceptable for a proposal to leave 44 more fans late than it need?** With no plan, break Bus 6
+  down at 02:20. The proposal hires one bus, and leaves 107 fans late. The same rescue with Machado Ribeiro
+  on Bus 9, and not on the relief bus, leaves 63 late. The page plays that from a saved night, but she has no
+  way to ask for it. With no plan, 46 of 360 single breakdowns had some better rescue, and after staggering
+  none of 168 did. Staggering after this rescue narrows the gap, to 33 late against 28.
+- **Should a click outside Set up throw away a pasted list?** Paste a list, and click beside the dialog. It
+  closes without asking, and the box is empty when it's opened again, so her corrections are gone.
+- **Should a new starting hour move her events?** Break Bus 1 down at 22:40, and set the first bus to 20:40.
+  The log now has the breakdown at 21:40. Neither the page nor the README says that events move with the start.
