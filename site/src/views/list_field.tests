@@ -164,3 +164,23 @@ test "the loads and Apply show without scrolling, on a small laptop" {
   button = tab.bounding_box("Apply")
   expect button.y + button.height < 720.0
 }
+
+test "ditto marks are refused at the row where they start" {
+  set_time_limit(120s)
+  dittos =
+    "Nome\tTelefone\tFamília\nAna\t9999\tSilva\nCaio\t\"\tSilva\nBia\t\"\tSilva\nDavi\t8888\tLima"
+  tab = open_tab("/")
+  paste_list(tab, each(dittos, "Nome\tFamília\nAna\tSilva\nCaio\t\"\nBia\t\"\nDavi\tLima"))
+  expect faults(tab) == [
+    "Row 3 has a cell that runs over several lines. Look for a stray quote, such as a ditto mark.",
+  ]
+  expect tab.is_disabled("Apply")
+  tab.type("Passenger list", dittos.replace("\"", "9999"))
+  expect tab.has_text(css(".total"), "4 passengers in 2 families.") and not tab.is_disabled("Apply")
+}
+
+test "an address may have two lines" {
+  tab = open_tab("/")
+  paste_list(tab, "Nome;Endereço;Família\nAna;\"Rua A, 10\nBelo Horizonte\";Silva\nCaio;;Silva")
+  expect tab.has_text(css(".total"), "2 passengers in 1 family.")
+}
