@@ -62,6 +62,30 @@ test "a quote that's left open is a fault, and swallows no rows" {
   expect faults_of("\"name,bus\nAna,1") == [:unreadable(1)]
 }
 
+// Every row of one to three cells, each of which is a word or a ditto mark.
+fn ditto_rows(separator: Str) -> List<Text> {
+  var rows: List<Text> = ["a", "\""]
+  for shorter in 0..6 {
+    rows += ["{rows[shorter]}{separator}a", "{rows[shorter]}{separator} \" "]
+  }
+
+  rows
+}
+
+test "wherever the ditto marks are, a list is refused or has a passenger for each row" {
+  (separator, ending) = (each("\t", ";", ","), each("\n", "\r\n", "\r"))
+  heading = each("name,x,y,z", "x,name,y,z", "x,y,name,z", "name,family,y,z")
+  for first in ditto_rows(separator) {
+    for second in ditto_rows(separator) {
+      text = [heading.replace(",", separator), first, second, "a,a,a".replace(",", separator)].join(
+        ending
+      )
+      names = names_in(text) catch _ { continue }
+      expect (text, names.size) == (text, 3)
+    }
+  }
+}
+
 test "a written list has everybody's bus, and no cell that would run as a formula" {
   written = write(read("name,family,bus\n=1+1,,12\nJoão; o primo,Conceição\nBia,conceição"))
   expect written.split_text("\r\n").list() == [
