@@ -7,8 +7,17 @@ pub const most_passengers = bus_count * seats
 
 pub type BusCell = blank | bus(ClubBus) | bad(Text)
 
+// A sign that a row's cells aren't the ones that she meant.
+pub type Misreading = runs_on
+
 // `number` is the one that her spreadsheet shows beside the row.
-pub data Row { number: Int, name: Text, family: Text = "", bus: BusCell = :blank }
+pub data Row {
+  number: Int,
+  name: Text,
+  family: Text = "",
+  bus: BusCell = :blank,
+  misreading: Misreading? = none,
+}
 
 // Rows with the same key are one family, unless the key is empty.
 fn Row.family_key(self) -> Text { unicode.name_key(@family) }
@@ -16,6 +25,7 @@ fn Row.family_key(self) -> Text { unicode.name_key(@family) }
 pub type Fault =
   | no_name_column
   | unreadable(row: Int)
+  | misread(row: Int, sign: Misreading)
   | no_name(row: Int)
   | no_such_bus(row: Int, cell: Text)
   | second_bus(row: Int, family: Text, first: ClubBus)
@@ -60,7 +70,7 @@ spec fn are_kin(a: Row, b: Row) -> Bool {
 
 spec fn are_sound(rows: [Row]) -> Bool {
   every row in rows {
-    row.name != "" and row.bus is not :bad(_) and every other in rows {
+    row.misreading is none and row.name != "" and row.bus is not :bad(_) and every other in rows {
       if are_kin(row, other) and row.bus is :bus(a) and other.bus is :bus(b) { a == b }
     }
   }
@@ -85,6 +95,7 @@ pub fn faulty_rows(rows: [Row]) -> List<Fault> {
       }
     }
 
+    if row.misreading is some(sign) { faults.push(:misread(row.number, sign)) }
     if row.name.is_empty() { faults.push(:no_name(row.number)) }
     if row.bus is :bad(cell) { faults.push(:no_such_bus(row.number, cell)) }
     key = row.family_key()

@@ -48,11 +48,13 @@ pub fn read(text: Str) -> PassengerList {
     name: line.cell(places[Int(Column.name)]),
     family: line.cell(places[Int(Column.family)]),
     bus: read_bus(line.cell(places[Int(Column.bus)])),
+    misreading: if line.runs_on(separator, places) { :runs_on } else { none },
   })
 
-  if broken_row is some(row) {
-    fail Refusal { faults: seating.faulty_rows(rows) + [Fault.unreadable(row)] }
-  }
+  var faults = seating.faulty_rows(rows)
+  if lines[0].runs_on(separator, []) { faults.insert(0, :misread(lines[0].number, :runs_on)) }
+  if broken_row is some(row) { faults.push(:unreadable(row)) }
+  if not faults.is_empty() { fail Refusal { faults } }
 
   seating.book(rows)
 }
@@ -67,7 +69,7 @@ fn columns_named(text: Str, separator: csv.Separator) -> (Bool, Int) {
 }
 
 fn Column.place_in(self, header: [Text]) -> Size? {
-  keys = header.map(cell => unicode.name_key(cell))
+  keys = header.map(cell => unicode.name_key(tidy(cell)))
   keys.find_where(key => key == @name or key == @portuguese or key == @unaccented)
 }
 
@@ -80,10 +82,28 @@ fn read_bus(cell: Str) -> BusCell {
   }
 }
 
+// The cells aren't trimmed, since what ditto marks have swallowed may be only spaces.
 data Line { number: Int, cells: List<Text> }
 
 // A row may leave off its last cells.
-fn Line.cell(self, place: Size?) -> Text { @cells.get(place else return "") else "" }
+fn Line.cell(self, place: Size?) -> Text { tidy(@cells.get(place else return "") else "") }
+
+// Two ditto marks read as the quotes around one cell, which swallows the rows between them. An
+// address may have several lines too, but the cells at `one_line_places` may not.
+fn Line.runs_on(self, separator: csv.Separator, one_line_places: [Size?]) -> Bool {
+  for place, cell in @cells {
+    if not has_line_break(cell) { continue }
+    if cell.has(separator) or one_line_places.has(place) { return true }
+
+    // If one mark ends a row and the other begins one, there's no separator between them.
+    parts = cell.replace("\r", "\n").split('\n').list()
+    if parts[0].is_blank() and parts[parts.size - 1].is_blank() { return true }
+  }
+
+  false
+}
+
+fn has_line_break(cell: Str) -> Bool { cell.has('\n') or cell.has('\r') }
 
 // The rows that aren't blank, and the number of a row that can't be read, which ends them.
 fn split(text: Str, separator: csv.Separator, most_lines: Int? = none) -> (List<Line>, Int?) {
@@ -93,9 +113,12 @@ fn split(text: Str, separator: csv.Separator, most_lines: Int? = none) -> (List<
   while lines.size != most_lines {
     has_row = reader.next() catch _ { return (lines, reader.row_number) }
     if not has_row { break }
-    cells = reader.row.map(cell => tidy(cell))
-    if cells.any(cell => not cell.is_empty()) {
-      lines.push(Line { number: reader.row_number, cells })
+
+    // A row of ditto marks reads as cells of tabs and line breaks, and isn't a blank one.
+    if reader.row.any(
+      cell => not tidy(cell).is_empty() or cell.has(separator) or has_line_break(cell)
+    ) {
+      lines.push(Line { number: reader.row_number, cells: reader.row })
     }
   }
 

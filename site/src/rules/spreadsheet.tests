@@ -62,6 +62,21 @@ test "a quote that's left open is a fault, and swallows no rows" {
   expect faults_of("\"name,bus\nAna,1") == [:unreadable(1)]
 }
 
+test "a name, a family or a bus has one line, and another cell may have more if it has no separator" {
+  heading = "name;family;bus;notes\n"
+  cell = "\"" + each("1\n", "\r\n1", "1\r") + "\""
+  for row in ["{cell};;;", "Ana;{cell};;", "Ana;;{cell};", "Ana;;;\"a;\nb\""] {
+    expect faults_of("{heading}{row}\n;Silva") == [:misread(2, :runs_on), :no_name(3)]
+  }
+
+  expect names_in("{heading}Ana;;;{cell}\nBia;;;\"a,\tb\n\nc\"") == ["Ana", "Bia"]
+}
+
+test "a heading may have two lines, but can't swallow a row" {
+  expect names_in("name;\"Phone\nnumber\"\nAna;1") == ["Ana"]
+  expect faults_of("\nname;\"\nAna;\"\n;1") == [:misread(2, :runs_on), :no_name(3)]
+}
+
 // Every row of one to three cells, each of which is a word or a ditto mark.
 fn ditto_rows(separator: Str) -> List<Text> {
   var rows: List<Text> = ["a", "\""]
@@ -134,8 +149,16 @@ test "any list that's taken reads back the same from its download" (
   var sheet = csv.Writer.for_programs(',')
   sheet.write_row(["name", "family"])
   sheet.write_row(["Ana", ""])
-  for (name, family) in fans {
-    if not tidy(spelled(name)).is_empty() { sheet.write_row([spelled(name), spelled(family)]) }
+  for fan in fans {
+    (name, family) = (spelled(fan.0), spelled(fan.1))
+    if tidy(name).is_empty() { continue }
+    if (name + family).has('\n') or (name + family).has('\r') {
+      var alone = csv.Writer.for_programs(',')
+      alone.write_row([name, family])
+      expect faults_of("name,family\r\n{alone.take_text()}") is [:misread(2, _)]
+    } else {
+      sheet.write_row([name, family])
+    }
   }
 
   booked = read(sheet.take_text())

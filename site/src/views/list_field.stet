@@ -101,6 +101,7 @@ fn describe(fault: Fault) -> Text {
     :no_name_column => "The first row has no column called name or nome."
     :unreadable(row) =>
       "Row {row} has a stray quote or line break, so it and the rows after it can't be read."
+    :misread(row, :runs_on) => "Row {row} has a cell that runs over several lines. Look for a stray quote, such as a ditto mark."
     :no_name(row) => "Row {row} has no name."
     :no_such_bus(row, cell) =>
       "Row {row} has no such bus: “{cell}”. A bus is 1 to {bus_count}, or blank."
