@@ -59,13 +59,13 @@ added to, and a passenger list against the seats each time that it's made or rea
 - Applying a list starts the night over, even if it's the list that's in use. So does *Use made-up passengers*, once it's applied. The list survives a reload, *Start over* and new hours.
 - All twelve buses go, and an empty one can rescue. A bus that ends the night empty doesn't count in the headline, the rescue's forecast, "Last bus in" or "First to last", though it takes a bay and its overflows count. If an empty bus breaks down, the page speaks of no rescue.
 - Staggering counts late fans, and not late buses.
-- The download is UTF-8 with a byte order mark, and has semicolons, as a spreadsheet in Brazil expects. A cell that a spreadsheet would run or change gets a ' in front, which loading takes off.
+- The download is UTF-8 with a byte order mark, and has semicolons, as a spreadsheet in Brazil expects. A cell that a spreadsheet would run or change gets a ' in front, which loading takes off. So that it always loads back, a saved list opens with a space for any line break in a name or a family, and for any tab in a name.
 - Each bus's sheet, a relief bus's too, starts a new A4 page. It has the stops that the bus has yet to leave, a box for everybody aboard, and its pickups to come. Lone fans share one heading. Fans standing at stops go on one last sheet, which runs on if there are very many, as would a full bus of names too long for half a page's width. In the minute that a bus pulls out, it has yet to leave, and a pickup's time is when the fans are aboard.
 
 ## Late tickets
 
 - A late ticket adds exactly one passenger, as the last member of the family that she chose, as if they had been on the list from the start. It drops no event, moves nobody else, and leaves the clock at its minute. It's one step for Undo, and survives a reload, *Start over* and new hours.
-- The name can't be blank, and may repeat another. A lone fan with no family name needs one, which can't be blank or, ignoring case, another family's. Spaces around either are ignored.
+- The name can't be blank, and may repeat another. A lone fan with no family name needs one, which can't be blank or, ignoring case, another family's. Spaces around either are ignored, and a tab inside the name becomes a space, so that the download loads back.
 - The newcomer needs a seat wherever the family goes, all night. So a ticket is refused if the family's booked bus is full, or if one more would cost anybody their seat in a rescue that she has sent, even one that's later than the clock. The page names the bus and the rescue's time. It never reseats anyone to make room.
 - It's refused too if another tab has changed that family since she opened the form.
 - A refusal keeps what she typed and changes nothing, and neither does Cancel.

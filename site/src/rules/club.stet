@@ -79,6 +79,16 @@ pub fn Booking.name(self) -> Text {
   if only.ends_with(@surname) { only } else { "{only} {@surname}" }
 }
 
+// A list is refused if a name has a tab or a line break, or a family has a line break. So text that
+// comes from anywhere else gets spaces in their place, or its download wouldn't load back.
+pub fn plain_name(text: Str) -> Text { plain_surname(text).replace("\t", " ") }
+
+pub fn plain_surname(text: Str) -> Text { text.replace("\r", " ").replace("\n", " ") }
+
+pub fn Booking.plain(self) -> Booking {
+  Booking { surname: plain_surname(@surname), members: @members.map(name => plain_name(name)), bus: @bus }
+}
+
 pub fn booked_on(booked: [Booking], bus: Int) -> Int {
   booked.sum(booking => if booking.bus == bus { booking.members.size } else { 0 })
 }

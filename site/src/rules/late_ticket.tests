@@ -26,6 +26,12 @@ test "the newcomer is the family's last member, and a family that has a name kee
     == Rehearsal { setup: Setup { own_list: expected } }
 }
 
+test "a tab in the newcomer's name becomes a space" {
+  before = listed(short_list)
+  expect sell(before, ticket_for(before, 0, "Rita\tMaria")).setup.bookings()[0].members[2]
+    == "Rita Maria"
+}
+
 test "a blank name is refused" {
   before = listed(short_list)
   expect refusal_of(before, ticket_for(before, 0, each("", " \u{a0}\u{feff}"))) == :no_name
@@ -96,7 +102,7 @@ test "a family's second rescue needs the seat too, even on a relief bus" {
 
 test "a sold ticket is saved, and its download loads back the same" {
   before = listed(short_list)
-  odd = each("=1+1", "'=A", "'", "a;\"b\"", "007", "true", "a\tb")
+  odd = each("=1+1", "'=A", "'", "a;\"b\"", "007", "true", "a\tb", "a\r\nb")
   after = sell(before, ticket_for(before, 4, odd, odd))
   expect rehearsal.from_saved(json.encode(after)) == after
   expect spreadsheet.read(spreadsheet.write(after.setup.bookings())) == after.setup.bookings()

@@ -49,7 +49,11 @@ pub Rehearsal is Json
 
 // Saved text may have been damaged, or written by hand.
 pub fn from_saved(text: Str) -> Rehearsal? {
-  saved = try json.try_decode<Rehearsal>(text)
+  var saved = try json.try_decode<Rehearsal>(text)
+  if saved.setup.own_list is some(list) {
+    saved.setup.own_list = list.map(booking => booking.plain())
+  }
+
   if are_playable(saved.events) { saved } else { none }
 }
 
