@@ -184,3 +184,43 @@ test "an address may have two lines" {
   paste_list(tab, "Nome;Endereço;Família\nAna;\"Rua A, 10\nBelo Horizonte\";Silva\nCaio;;Silva")
   expect tab.has_text(css(".total"), "2 passengers in 1 family.")
 }
+
+test "a comma in the name's heading doesn't hide the other columns" {
+  tab = open_tab("/")
+  paste_list(tab, "Nome, apelido;Família;Ônibus\nAna, Aninha;Silva;3\nCaio, Cacá;Silva;3")
+  expect faults(tab) == ["The first row has no column called name or nome."]
+}
+
+test "a row with more cells than headings is refused, until its address is in quotes" {
+  tab = open_tab("/")
+  paste_list(tab, "Nome,Endereço,Família\nAna,Rua A, 10,Silva\nCaio,Rua B, 10,Dias")
+  advice =
+    "has more cells than there are headings. A cell with a comma or a semicolon may need quotes."
+  expect faults(tab) == ["Row 2 {advice}", "Row 3 {advice}"] and tab.is_disabled("Apply")
+  tab.type(
+    "Passenger list",
+    "Nome,Endereço,Família\nAna,\"Rua A, 10\",Silva\nCaio,\"Rua B, 10\",Dias",
+  )
+  expect tab.has_text(css(".total"), "2 passengers in 2 families.")
+}
+
+test "a row with tabs is refused under a list with semicolons" {
+  tab = open_tab("/")
+  paste_list(tab, "Nome;Família;Ônibus\nAna;Silva;3\nCaio;Silva;3\nRita\tSilva\t3")
+  expect faults(tab)
+    == ["Row 4 has a tab inside its name. Separate its cells as the first row does."]
+  expect tab.is_disabled("Apply")
+}
+
+test "a row may have blanks beyond the headings, and a list of one column keeps its punctuation" {
+  set_time_limit(120s)
+  tab = open_tab("/")
+  paste_list(tab, "Nome;Família\nAna;Silva;;\nBruno")
+  expect tab.has_text(css(".total"), "2 passengers in 2 families.")
+  tab.type("Passenger list", "Nome\nSilva, Ana\nCaio; o primo")
+  tab.click("Apply")
+  expect passenger_rows(tab) == [
+    "Caio; o primo | Caio; o primo | 1 | Bus 2 | As booked",
+    "Silva, Ana | Silva, Ana | 1 | Bus 1 | As booked",
+  ]
+}
