@@ -102,6 +102,45 @@ test "wherever the ditto marks are, a list is refused or has a passenger for eac
   }
 }
 
+type Mark = Int where 0 <= it < 3
+const marks: List<Text> = ["\t", ";", ","]
+
+// A row as she might type it, with no quotes. Its address may have a separator in it, and it may
+// have been pasted from a spreadsheet, with tabs.
+data Typed { family: Mark, in_address: Mark?, is_pasted: Bool }
+
+test "a list that's taken has the families and buses that she meant, and a tidy one is taken" (
+  separator: Mark,
+  in_name: Mark?,
+  turn: u8,
+  rows: [Typed; 2],
+) {
+  nickname = if in_name is some(mark) and mark != separator { "{marks[mark]} apelido" } else { "" }
+  var text = turned(["Nome{nickname}", "Rua", "Família", "Ônibus"], turn).join(marks[separator])
+  var meant = List<(Text, Text, Int)>()
+  for at, row in rows {
+    street = "Rua A{row.in_address.map(mark => marks[mark]) else ""} 10"
+    cells = turned(["Fan {at}{nickname}", street, "F{row.family}", "{row.family + 7}"], turn)
+    text += "\n" + cells.join(marks[if row.is_pasted { 0 } else { separator }])
+    meant.push(("Fan {at}{nickname}", "F{row.family}", row.family + 6))
+  }
+
+  booked = read(text) catch _ {
+    expect nickname != ""
+      or rows.any(row => row.in_address == separator or (row.is_pasted and separator != 0))
+    return
+  }
+
+  expect booked.flat_map(
+    booking => booking.members.map(name => (name, booking.surname, Int(booking.bus)))
+  ) == meant
+}
+
+// The same columns, starting from another.
+fn turned(cells: [Text], turn: Int) -> List<Text> {
+  List.filled_by(cells.size, at => cells[(at + turn) % cells.size])
+}
+
 test "a written list has everybody's bus, and no cell that would run as a formula" {
   written = write(read("name,family,bus\n=1+1,,12\nJoão; o primo,Conceição\nBia,conceição"))
   expect written.split_text("\r\n").list() == [
