@@ -8,7 +8,7 @@ pub const most_passengers = bus_count * seats
 pub type BusCell = blank | bus(ClubBus) | bad(Text)
 
 // A sign that a row's cells aren't the ones that she meant.
-pub type Misreading = runs_on
+pub type Misreading = runs_on | extra_cells | tab_in_name
 
 // `number` is the one that her spreadsheet shows beside the row.
 pub data Row {

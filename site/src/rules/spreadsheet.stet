@@ -2,7 +2,7 @@
 import csv
 import unicode
 import ./club { Booking, ClubBus, PassengerList }
-import ./seating { BusCell, Fault, Refusal, Row }
+import ./seating { BusCell, Fault, Misreading, Refusal, Row }
 
 table Column | portuguese: Str | unaccented: Str {
   name       | "nome"          | "nome"
@@ -10,7 +10,7 @@ table Column | portuguese: Str | unaccented: Str {
   bus        | "ônibus"        | "onibus"
 }
 
-// The tab comes first, so that a list with one column keeps the commas in its names.
+// A tie goes to the earliest, so that a list with one column keeps the commas in its names.
 const separators: List<csv.Separator> = ['\t', ';', ',']
 
 // A spreadsheet in Brazil expects semicolons, and needs the byte order mark to show accents.
@@ -48,7 +48,7 @@ pub fn read(text: Str) -> PassengerList {
     name: line.cell(places[Int(Column.name)]),
     family: line.cell(places[Int(Column.family)]),
     bus: read_bus(line.cell(places[Int(Column.bus)])),
-    misreading: if line.runs_on(separator, places) { :runs_on } else { none },
+    misreading: line.misreading(separator, places, header.size),
   })
 
   var faults = seating.faulty_rows(rows)
@@ -60,12 +60,9 @@ pub fn read(text: Str) -> PassengerList {
 }
 
 // A heading may have another separator in it, so each is judged by the columns that it finds.
-fn columns_named(text: Str, separator: csv.Separator) -> (Bool, Int) {
+fn columns_named(text: Str, separator: csv.Separator) -> Int {
   header = split(text, separator, most_lines: 1).0.first()?.cells else []
-  (
-    Column.name.place_in(header) is not none,
-    Column.all.count(column => column.place_in(header) is not none),
-  )
+  Column.all.count(column => column.place_in(header) is not none)
 }
 
 fn Column.place_in(self, header: [Text]) -> Size? {
@@ -87,6 +84,16 @@ data Line { number: Int, cells: List<Text> }
 
 // A row may leave off its last cells.
 fn Line.cell(self, place: Size?) -> Text { tidy(@cells.get(place else return "") else "") }
+
+// A row gets only the first of these, which may well be the cause of the others.
+fn Line.misreading(self, separator: csv.Separator, places: [Size?], headings: Size) -> Misreading? {
+  if @runs_on(separator, places) { return :runs_on }
+  for place in headings..@cells.size {
+    if not @cell(place).is_empty() { return :extra_cells }
+  }
+
+  if @cell(places[Int(Column.name)]).has('\t') { :tab_in_name } else { none }
+}
 
 // Two ditto marks read as the quotes around one cell, which swallows the rows between them. An
 // address may have several lines too, but the cells at `one_line_places` may not.

@@ -26,10 +26,34 @@ test "the first row gives the separator and the columns, in any order, case or l
     "O\u{302}NIBUS;Rua, nº, bairro, cidade, CEP;\"nome\";FAMÍLIA\n07;A, 1;\u{a0}Ana ; \"Silva\" ",
     "Onibus,nome,FAMILIA\n7,Ana,Silva",
     "nome;familia;família;ônibus;onibus\nAna;Silva;Dias;7;8",
-    "name,\"a;b;c;d;e\",family,bus,name\nAna,,Silva,7,Bia,more",
+    "name,\"a;b;c;d;e\",family,bus,name\nAna,,Silva,7,Bia",
     "\n;;\nname;family;bus\n\n \nAna;Silva;7\n;;\n",
   )
   expect read(text) == [Booking { surname: "Silva", members: ["Ana"], bus: 6 }]
+}
+
+test "a tie between separators goes to the tab, and then to the semicolon" {
+  expect names_in("name\tx;name;y,name\nAna\tx;Bia;y,Caio") == ["Ana"]
+  expect names_in("name;x,name\nBia;x,Caio") == ["Bia"]
+  expect faults_of(each("Nome, apelido;Família\nAna;Silva", "Nome; apelido\tFamília\nAna\tSilva"))
+    == [:no_name_column]
+}
+
+test "misread rows are given in order, among the other faults" {
+  expect faults_of("name;bus\n;1\nAna;13;;x\n\"Bia\tDias\"\nCaio\t\t;1; ;\"\"\nDavi;0\n\"Elisa")
+    == [
+      :no_name(2),
+      :misread(3, :extra_cells),
+      :no_such_bus(3, "13"),
+      :misread(4, :tab_in_name),
+      :no_such_bus(6, "0"),
+      :unreadable(7),
+    ]
+}
+
+test "a blank heading is still a column, and a list with one column has no others" {
+  expect names_in("name;family;\nAna;Silva;paid") == ["Ana"]
+  expect faults_of("name\nRita\tSilva\t3") == [:misread(2, :extra_cells)]
 }
 
 test "accents still tell one family from another" {
@@ -192,7 +216,7 @@ test "any list that's taken reads back the same from its download" (
   for fan in fans {
     (name, family) = (spelled(fan.0), spelled(fan.1))
     if tidy(name).is_empty() { continue }
-    if (name + family).has('\n') or (name + family).has('\r') {
+    if (name + family).has('\n') or (name + family).has('\r') or tidy(name).has('\t') {
       var alone = csv.Writer.for_programs(',')
       alone.write_row([name, family])
       expect faults_of("name,family\r\n{alone.take_text()}") is [:misread(2, _)]

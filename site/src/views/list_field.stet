@@ -102,6 +102,9 @@ fn describe(fault: Fault) -> Text {
     :unreadable(row) =>
       "Row {row} has a stray quote or line break, so it and the rows after it can't be read."
     :misread(row, :runs_on) => "Row {row} has a cell that runs over several lines. Look for a stray quote, such as a ditto mark."
+    :misread(row, :extra_cells) => "Row {row} has more cells than there are headings. A cell with a comma or a semicolon may need quotes."
+    :misread(row, :tab_in_name) =>
+      "Row {row} has a tab inside its name. Separate its cells as the first row does."
     :no_name(row) => "Row {row} has no name."
     :no_such_bus(row, cell) =>
       "Row {row} has no such bus: “{cell}”. A bus is 1 to {bus_count}, or blank."
