@@ -133,3 +133,47 @@ test "on paper there's nothing but the sheets, and nothing too wide that would s
   expect not others.any(other => tab.is_visible(other)) and tab.count(css(".sheet")) == 12
   expect not tab.overflows_horizontally(css("html"))
 }
+
+const never_cut = "Never cut a rest short, even if the bus is late."
+
+test "a sheet says Rest first in place of a time that would cut the rest short" {
+  set_time_limit(120s)
+  tab = open_tab("/")
+  tab.click("Set up")
+  tab.type("Escort", "{(24 + 7) * 60 + 15}")
+  tab.click("Apply")
+  tab.click("Stagger the rests")
+  tab.click("Print bus sheets")
+  expect stops(tab, "Bus 12")[3] == "Perdões | 01:23 | Rest first | Until 01:23"
+  expect stops(tab, "Bus 12")[7] == "Extrema | 05:49 | 06:04 | Until 05:49"
+  expect on_sheet(tab, "Bus 12", ".reminder") == [never_cut]
+  tab.click("Close")
+  expect tab.texts(css("[data-cell='12-3'] strong")) == ["01:08"]
+}
+
+test "with no plan, seven rests come first, and one that ends just in time keeps its time" {
+  tab = open_tab("/")
+  tab.click("Print bus sheets")
+  var found = List<Text>()
+  for bus in 1..=12 {
+    for row in stops(tab, "Bus {bus}") {
+      if row.contains("Rest first") { found.push("{bus} {row.cut_text(" | ").0}") }
+    }
+  }
+
+  expect found.join(", ")
+    == "6 Perdões, 6 Extrema, 7 Perdões, 7 Extrema, 8 Perdões, 9 Perdões, 9 Extrema"
+  expect stops(tab, "Bus 12")[3].starts_with("Perdões | 01:53 | 01:53 | Until 01:53")
+}
+
+test "a sheet says never to cut a rest short for as long as it lists one" {
+  set_time_limit(120s)
+  tab = open_tab("/")
+
+  // Bus 3's last rest ends at 05:28, and Bus 6 has no bay for its own.
+  (minute, has_rest) = each((468, true), (469, false))
+  tab.type("Time", "{minute}")
+  tab.click("Print bus sheets")
+  expect on_sheet(tab, "Bus 3", ".reminder").has(never_cut) == has_rest
+  expect on_sheet(tab, "Bus 6", ".reminder") == [never_cut]
+}
