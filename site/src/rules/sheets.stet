@@ -1,13 +1,23 @@
 // What goes on the captains' sheets at one minute. Families are given by their place in the
 // manifest.
-import ./forecast { Visit }
+import ./forecast { Rest, Visit }
 import ./manifest { Family, Place }
 import ./rehearsal { Night }
 import ./rides { Ride }
 import ./route { Stop, meeting_point, origin }
 
-// `ahead` has the stops that the bus has yet to leave.
-pub data BusSheet { aboard: List<Size>, ahead: List<Visit>, pickups: List<Ride> }
+// A stop that a bus has yet to leave.
+pub type Call {
+  pub readonly stop: Stop,
+  pub readonly leaves: Int,
+  pub readonly latest_safe: Int?,  // This is none if the rest comes first.
+  pub readonly rest: Rest,
+  pub readonly rest_ends: Int,
+}
+  // A captain who leaves at the latest safe departure cuts no rest short.
+  claim if @rest != :no_rest and @latest_safe is some(minute) { minute >= @rest_ends }
+
+pub data BusSheet { aboard: List<Size>, ahead: List<Call>, pickups: List<Ride> }
 
 // There's a sheet for each bus, and a list of the families standing at each stop.
 pub data Sheets { buses: List<BusSheet>, standing: List<List<Size>> }
@@ -35,12 +45,22 @@ pub fn draw_up(night: Night, now: Int) -> Sheets {
   Sheets {
     buses: List.filled_by(trip.buses.size, bus => BusSheet {
       aboard: families_at(families, :on_bus(bus)),
-      ahead: night.journeys[bus].visits.filter(
-        visit => visit.departure is some(leaves) and leaves.minute >= now
-      ),
+      ahead: night.journeys[bus].visits.filter_map(visit => call_ahead(visit, now)),
       pickups: coming.filter(ride => ride.bus == bus),
     }),
     standing: List.filled_by(meeting_point + 1, stop => families_at(families, :at_stop(stop))),
+  }
+}
+
+fn call_ahead(visit: Visit, now: Int) -> Call? {
+  departure = try visit.departure
+  if departure.minute < now { return none }
+  Call {
+    stop: visit.stop,
+    leaves: departure.minute,
+    latest_safe: departure.latest_safe,
+    rest: visit.rest,
+    rest_ends: visit.rest_ends,
   }
 }
 

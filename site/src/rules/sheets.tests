@@ -1,4 +1,4 @@
-import ./rehearsal { Event, play }
+import ./rehearsal { Change, Event, play }
 import ./rescue { Rescue, Transfer }
 import ./samples { caravan }
 
@@ -26,4 +26,37 @@ test "a family is on its broken bus's sheet until it has boarded the one that wa
   expect before.buses.map(sheet => sheet.pickups.size) == [0, 0, 1]
   expect after.buses.map(sheet => sheet.aboard) == [[0], [2], [1]]
   expect after.buses[2].pickups.is_empty() and after.buses[0].ahead.is_empty()
+}
+
+type Minute = Int where 0 <= it <= 700
+type BusId = Int where 0 <= it < 5
+data Delay { minute: Minute, bus: BusId, rest_at: Stop? }
+
+test "no departure on a sheet is before the rest is over, and every other safe time is given" (
+  escort: Minute,
+  delays: [Delay; 4],
+) {
+  events = delays.map(delay => Event {
+    minute: delay.minute,
+    change: if delay.rest_at is some(stop) {
+      Change.add_rest(delay.bus, stop)
+    } else {
+      :hold(delay.bus)
+    },
+  })
+
+  night = play(caravan([[1], [1], [1], [1], [1]]), events, escort)
+  for bus, sheet in draw_up(night, 0).buses {
+    expect sheet.ahead.size == 8
+    for call in sheet.ahead {
+      // This watches the bus itself, and not what the forecast says of its rest.
+      last_resting = night.minutes.find_last_where(
+        trip => trip.buses[bus].stop == call.stop and trip.buses[bus].rest_left > 0
+      )
+      safe = night.journeys[bus].visit(call.stop)?.departure?.latest_safe else panic("it leaves")
+      if last_resting is some(minute) { expect call.leaves > minute }
+      expect call.latest_safe
+        == if last_resting is some(minute) and safe <= minute { none } else { some(safe) }
+    }
+  }
 }

@@ -5,10 +5,9 @@ import extra/data_table
 import widgets/dialog
 import ../console
 import ../rules/club
-import ../rules/forecast { Visit }
 import ../rules/rides { Ride }
 import ../rules/route { meeting_point }
-import ../rules/sheets { BusSheet }
+import ../rules/sheets { BusSheet, Call }
 import ../words
 
 pub view SheetsDialog(on.close) {
@@ -61,23 +60,22 @@ const columns: List<data_table.Column> = [
   data_table.column("rest", "Rest", sortable: false),
 ]
 
-view Stops(ahead: List<Visit>) {
-  live rows = ahead.map(visit => row_of(visit))
+view Stops(ahead: List<Call>) {
+  live rows = ahead.map(call => row_of(call))
   live table = data_table.table(@rows, row => row.stop, columns)
 
   <data_table.Table table={@table} label="Stops ahead" cards={false} class="stops"/>
 }
 
-fn row_of(visit: Visit) -> Row {
-  departure = visit.departure else panic("the bus never leaves a stop that's ahead")
+fn row_of(call: Call) -> Row {
   Row {
-    stop: route.name(visit.stop),
-    leaves: console.time(departure.minute),
-    safe: console.time(departure.latest_safe),
-    rest: match visit.rest {
+    stop: route.name(call.stop),
+    leaves: console.time(call.leaves),
+    safe: call.latest_safe.map(minute => console.time(minute)) else "Rest first",
+    rest: match call.rest {
       :no_rest => ""
-      :in_bay => "Until {console.time(visit.rest_ends)}"
-      :overflow => "Until {console.time(visit.rest_ends)}, with no bay"
+      :in_bay => "Until {console.time(call.rest_ends)}"
+      :overflow => "Until {console.time(call.rest_ends)}, with no bay"
     },
   }
 }
