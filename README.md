@@ -28,6 +28,7 @@ speed, and a stop with no free bay only makes a rest longer.
 | A list is taken whole or not at all. | If a list is taken, each row that was read is exactly one passenger, booked with their whole family. If one of them names a bus, that's their bus, and the seating overfills none. Rows are called faulty if, and only if, there's a blank name, a bad bus, a second bus for a family, or a row that was marked as misread. Each booking sets out whole, on its bus. | Reading the text into rows and columns, and marking the misread ones, so no proof says that every line of her list becomes a passenger. Ditto marks are tried in every cell of two short rows. Which spellings are one family, and what it's called. Which rows the faults name, that a sound list that fits is taken, and which bus the seating rule picks, which is compared with a slow model. That a refused list changes nothing, and that a download loads back the same. |
 | A late ticket adds one passenger, drops no event and moves nobody else. | If a ticket is sold, the family that she chose has the newcomer as its last member, on the same bus, and every other booking, the hours and the events are as they were. A new family name isn't empty or another family's. That nobody moves is checked on every sale, by playing the night with and without the newcomer. The check is proved to catch any family that's in another place, or waiting for another bus, at any minute. | That the check plays all of her events. That a blank name is refused. That a ticket is sold whenever there's a seat all night, which is compared with a slow model, and the reason for a refusal. That the buses' times don't change, nor the forecasts for earlier minutes. That the page passes the family that she pressed, keeps the clock, and saves, undoes and redoes the ticket. |
 | The sheets have one box for each passenger. | Each family is listed once for the bus or the stop where it is at that minute, and nowhere else. | That the page draws a box for each of its members, and the stops and the pickups. That the paper is A4, in black on white, with 44 passengers on a page. |
+| No sheet invites cutting a rest. | No latest safe departure on a sheet is earlier than the end of the rest that's listed beside it. | That the listed end is when the bus stops resting, and that the forecast departure is no earlier. That every other safe time is still given, and the sheet's words. |
 | Every passenger is on one bus or at one known stop. | A family has exactly one place, which is a stop or a bus that exists. Every minute has all the families that set out. | That every made-up ticket becomes a passenger. |
 | Only the stranded move. | A family only changes place if it's at a stop or on a broken bus, and its new place is level with it or under 1½ km ahead. A bus can be sent for a family that needs a ride if, and only if, it's under way, has the seats and hasn't gone by. No family is left waiting for that bus when the night ends, though they're stranded again if it breaks down. | That a proposed rescue has a seat for everyone, and gets them to the meeting point. |
 | The escort comes before the cost of a relief bus. | Of the plans that the search compares, within the night's limit on relief buses, the proposal has the fewest fans late, and then the fewest relief buses. Neither of her other choices has fewer late, and the proposal only hires more than *Use spare seats first* if that gets more fans in on time. All of this goes by the search's own count of who is late. | That the search counts the late as the forecast does, and is told how many relief buses are left. Which plans it tries, and that no other bus would do better for a single stranded family. That the panel shows and sends the rescue that she chose. |
@@ -67,6 +68,7 @@ added to, and a passenger list against the seats each time that it's made or rea
 - Staggering counts late fans, and not late buses.
 - The download is UTF-8 with a byte order mark, and has semicolons, as a spreadsheet in Brazil expects. A cell that a spreadsheet would run or change gets a ' in front, which loading takes off. So that it always loads back, a saved list opens with a space for any line break in a name or a family, and for any tab in a name.
 - Each bus's sheet, a relief bus's too, starts a new A4 page. It has the stops that the bus has yet to leave, a box for everybody aboard, and its pickups to come. Lone fans share one heading. Fans standing at stops go on one last sheet, which runs on if there are very many, as would a full bus of names too long for half a page's width. In the minute that a bus pulls out, it has yet to leave, and a pickup's time is when the fans are aboard.
+- Where a latest safe departure is earlier than the end of that stop's rest, with a bay or without, the sheet says "Rest first" in its place. The Safe departures tab still gives the time. Every sheet that lists a rest also says "Never cut a rest short, even if the bus is late."
 
 ## Late tickets
 

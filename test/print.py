@@ -42,6 +42,7 @@ TROUBLE += [{"minute": 30, "change": {"rescue": RESCUE}}]
 CASES = [
     ("made-up", {}, 12),
     ("full", {"setup": {"own_list": FULL}}, 12),
+    ("late", {"setup": {"own_list": FULL, "escort": 29 * 60}}, 12),
     ("rescue", {"setup": {"own_list": BUSY}, "events": TROUBLE}, 14),
 ]
 

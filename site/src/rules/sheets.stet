@@ -55,10 +55,11 @@ pub fn draw_up(night: Night, now: Int) -> Sheets {
 fn call_ahead(visit: Visit, now: Int) -> Call? {
   departure = try visit.departure
   if departure.minute < now { return none }
+  is_cut_short = visit.rest != :no_rest and departure.latest_safe < visit.rest_ends
   Call {
     stop: visit.stop,
     leaves: departure.minute,
-    latest_safe: departure.latest_safe,
+    latest_safe: if is_cut_short { none } else { departure.latest_safe },
     rest: visit.rest,
     rest_ends: visit.rest_ends,
   }

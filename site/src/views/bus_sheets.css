@@ -3,7 +3,9 @@ header { display: flex; flex-wrap: wrap; align-items: baseline; justify-content:
 h3 { font-size: 18pt }
 h4 { margin: 3mm 0 1mm; border-bottom: 1px solid #000; font-size: 11pt; break-after: avoid }
 h5 { margin: 0; font-size: inherit; font-weight: 700; line-height: inherit; break-after: avoid }
-.ending { margin-top: 1.5mm; font-weight: 700 }
+
+/* These share a line, to leave the page's height for the passengers. */
+.notes { display: flex; flex-wrap: wrap; justify-content: space-between; gap: 0 3mm; margin-top: 1.5mm; font-weight: 700 }
 
 .stops, .stops :global(*) { margin: 0; padding: 0; border: 0; border-radius: 0; color: #000; background: none; font-size: inherit }
 .stops :global(:is(th, td)) { height: auto; padding: 0.4mm 2mm 0.4mm 0; border-bottom: 1px solid #000; line-height: inherit; white-space: normal }

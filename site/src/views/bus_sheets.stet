@@ -37,7 +37,12 @@ view Sheet(id: Size, sheet: BusSheet) {
   <article class="sheet light" aria-label="Sheet for {words.bus(id)}">
     <Title text="{words.bus(id)}{if id >= club.bus_count { " (relief)" } else { "" }}"/>
     if not sheet.ahead.is_empty() { <Stops ahead={sheet.ahead}/> }
-    <p class="ending">{ending(id)}</p>
+    <div class="notes">
+      <p class="ending">{ending(id)}</p>
+      if sheet.ahead.any(call => call.rest != :no_rest) {
+        <p class="reminder">"Never cut a rest short, even if the bus is late."</p>
+      }
+    </div>
     if not sheet.pickups.is_empty() { <Pickups all={sheet.pickups}/> }
     <Roll title="Aboard" families={sheet.aboard}/>
   </article>

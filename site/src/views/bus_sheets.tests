@@ -39,7 +39,7 @@ test "each bus has a sheet, with its stops and a box for everybody aboard" {
     "Extrema | 05:28 | 06:53 | Until 05:28",
   ]
   expect on_sheet(tab, "Bus 3", ".ending") == ["Arrives at Mairiporã at 06:35."]
-  expect stops(tab, "Bus 6")[7] == "Extrema | 06:56 | 06:50 | Until 06:56, with no bay"
+  expect stops(tab, "Bus 6")[7] == "Extrema | 06:56 | Rest first | Until 06:56, with no bay"
   expect on_sheet(tab, "Bus 6", ".ending")
     == ["Arrives at Mairiporã at 08:06, after the escort has left."]
 }
