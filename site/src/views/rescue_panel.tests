@@ -217,6 +217,18 @@ test "the two choices exclude each other, and last for one rescue" {
   expect choices.map(choice => tab.is_checked(choice)) == [false, false]
 }
 
+test "a choice doesn't outlast the breakdown that it was for" {
+  set_time_limit(120s)
+  tab = open_tab("/")
+  break_bus_6_before_a_later_escort(tab)
+  tab.click(each("Use spare seats first", "Use only relief buses"))
+  tab.click(each("Start over", "Undo"))
+  break_down(tab, "Bus 6", 60)
+  expect not tab.is_checked("Use spare seats first") and not tab.is_checked("Use only relief buses")
+  expect tab.texts(css(".ride strong")) == ["Bus 13 (relief)"]
+  expect tab.texts(css(".result")) == ["Everyone makes the escort. The last bus is in at 08:01."]
+}
+
 test "a choice of spare seats gives way once the proposal hires nothing extra" {
   tab = open_tab("/")
   break_bus_6_before_a_later_escort(tab)
