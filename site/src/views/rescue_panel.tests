@@ -229,6 +229,62 @@ test "a choice doesn't outlast the breakdown that it was for" {
   expect tab.texts(css(".result")) == ["Everyone makes the escort. The last bus is in at 08:01."]
 }
 
+type Step =
+  | hold
+  | breakdown
+  | rest
+  | stagger
+  | hours
+  | late_ticket
+  | undo
+  | redo
+  | undo_and_redo
+  | other_tab
+  | look_around
+
+test "every change to the rehearsal clears a choice, and nothing else does" {
+  set_time_limit(120s)
+  tab = open_tab("/")
+  break_bus_6_before_a_later_escort(tab)
+
+  // This leaves one hold to undo and one to redo.
+  tab.click("Bus 1")
+  for button in ["Hold it 15 min", "Hold it 15 min", "Undo", "Use only relief buses"] {
+    tab.click(button)
+  }
+
+  expect tab.is_checked("Use only relief buses")
+
+  step = each(Step.all)
+  match step {
+    :hold => tab.click("Hold it 15 min")
+    :breakdown => tab.click("Break it down")
+    :rest => tab.click(css("[data-cell='1-2']"))
+    :stagger => tab.click("Stagger the rests")
+    :hours => {
+      tab.click("Set up")
+      tab.type("First bus", "{21 * 60}")
+      tab.click("Apply")
+    }
+    :late_ticket => {
+      tab.click("Passengers")
+      tab.click(css("tbody tr:first-child td button"))
+      tab.type("Name", "Rita")
+      tab.click("Add")
+    }
+    :undo => tab.click("Undo")
+    :redo => tab.click("Redo")
+    :undo_and_redo => for button in ["Undo", "Redo"] { tab.click(button) }
+    :other_tab => open_tab("/").click("Hold it 15 min")
+    :look_around => {
+      for minute in ["0", "65"] { tab.type("Time", minute) }
+      for button in ["Play", "Pause", "Bus 2", "Set up", "Apply"] { tab.click(button) }
+    }
+  }
+
+  expect tab.is_checked("Use only relief buses") == (step == :look_around)
+}
+
 test "a choice of spare seats gives way once the proposal hires nothing extra" {
   tab = open_tab("/")
   break_bus_6_before_a_later_escort(tab)
