@@ -31,7 +31,7 @@ speed, and a stop with no free bay only makes a rest longer.
 | No sheet invites cutting a rest. | No latest safe departure on a sheet is earlier than the end of the rest that's listed beside it. | That the listed end is when the bus stops resting, and that the forecast departure is no earlier. That every other safe time is still given, and the sheet's words. |
 | Every passenger is on one bus or at one known stop. | A family has exactly one place, which is a stop or a bus that exists. Every minute has all the families that set out. | That every made-up ticket becomes a passenger. |
 | Only the stranded move. | A family only changes place if it's at a stop or on a broken bus, and its new place is level with it or under 1½ km ahead. A bus can be sent for a family that needs a ride if, and only if, it's under way, has the seats and hasn't gone by. No family is left waiting for that bus when the night ends, though they're stranded again if it breaks down. | That a proposed rescue has a seat for everyone, and gets them to the meeting point. |
-| The escort comes before the cost of a relief bus. | Of the plans that the search compares, within the night's limit on relief buses, the proposal has the fewest fans late, and then the fewest relief buses. Neither of her other choices has fewer late, and the proposal only hires more than *Use spare seats first* if that gets more fans in on time. All of this goes by the search's own count of who is late. | That the search counts the late as the forecast does, and is told how many relief buses are left. Which plans it tries, and that no other bus would do better for a single stranded family. That the panel shows and sends the rescue that she chose. |
+| The escort comes before the cost of a relief bus. | Of the plans that the search compares, within the night's limit on relief buses, the proposal has the fewest fans late, and then the fewest relief buses. Neither of her other choices has fewer late, and the proposal only hires more than *Use spare seats first* if that gets more fans in on time. All of this goes by the search's own count of who is late. | That the search counts the late as the forecast does, and is told how many relief buses are left. Which plans it tries, and that no other bus would do better for a single stranded family. That the panel shows and sends the rescue that she chose, and that a change to the rehearsal clears her choice. |
 | No bus is overfilled. | No bus has more people than seats, counting those that it has promised to pick up. | That there are 44 seats. |
 | A transfer never splits a family. | Passengers have no place apart from their family's, and no family changes size during the night. | |
 | No plan skips a driver's rest. | Whatever its orders, no bus moves for over 4 hours without standing still for 30 minutes on end. The forecast that times a suggested plan never has a bus in sooner than its driving and its required rests allow. | That a hold or a pickup doesn't count as that rest, and where each rest is taken. |
@@ -88,7 +88,7 @@ added to, and a passenger list against the seats each time that it's made or rea
 - Fans stay on a bus that breaks down on the road, and get off one that breaks down at a stop. A broken bus gives up its bay. No bus turns back.
 - A relief bus can always be hired from the last town, and leaves it after 45 minutes.
 - Missing the escort is worse than hiring a bus. Of the rescues that it tries, the page proposes the one with the fewest fans late, and then the fewest relief buses. That may use both a relief bus and spare seats.
-- When a bus is hired only to keep fans on time, the panel says so, and how many would be late without it. *Use spare seats first* is then offered, which only hires if somebody doesn't fit. It and *Use only relief buses* exclude each other, and last for one rescue. At a minute when her choice isn't on offer, she gets the proposal.
+- When a bus is hired only to keep fans on time, the panel says so, and how many would be late without it. *Use spare seats first* is then offered, which only hires if somebody doesn't fit. It and *Use only relief buses* exclude each other, and any change to the rehearsal clears her choice, including Undo, Redo and another tab's change. Moving the clock keeps it. At a minute when her choice isn't on offer, she gets the proposal.
 - No bus is hired to save time if it would take the night over its relief buses, and *Use only relief buses* is disabled if it would.
 - A bus that arrives in the escort's own minute is on time.
 - The forecast uses only what has happened by the minute on the clock.

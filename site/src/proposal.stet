@@ -9,6 +9,14 @@ pub data Offer { rescue: Rescue, rides: List<Ride>, outcome: Outcome }
 
 var wanted = Choice.proposed
 
+// Her choice was for the night as it stood. This follows the rehearsal itself, so it doesn't matter
+// which control or tab changes that.
+task forget_choice {
+  restart on console.setup, console.events
+
+  @wanted = :proposed
+}
+
 pub live fans_without_seats = console.trip.manifest.families.sum(family => {
   if console.trip.needs_seats(family) { Int(family.size) } else { 0 }
 })

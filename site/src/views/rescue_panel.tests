@@ -242,7 +242,7 @@ type Step =
   | other_tab
   | look_around
 
-test "every change to the rehearsal clears a choice, and nothing else does" {
+test "every change to the rehearsal clears a choice, and moving the clock doesn't" {
   set_time_limit(120s)
   tab = open_tab("/")
   break_bus_6_before_a_later_escort(tab)
