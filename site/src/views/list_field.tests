@@ -224,3 +224,38 @@ test "a row may have blanks beyond the headings, and a list of one column keeps 
     "Silva, Ana | Silva, Ana | 1 | Bus 1 | As booked",
   ]
 }
+
+fn missing(tab: BrowserTab) -> List<Text> { tab.texts(css(".missing :is(p, li)")) }
+
+fn add_rita(tab: BrowserTab, family: Str) {
+  tab.click("Passengers")
+  tab.click(css("button[aria-label^='Add a relative to {family}']"))
+  tab.type("Name", "Rita")
+  tab.click("Add")
+}
+
+test "the preview names the passengers that a list would drop, and she can still apply it" {
+  set_time_limit(120s)
+  one_bruno = "Nome;Família\nAna;Silva\nCaio;Silva\nBruno;"
+  rows = "{one_bruno}\nBruno;"
+  tab = open_tab("/")
+  apply_list(tab, rows)
+  add_rita(tab, "Silva")
+  paste_list(tab, rows)
+  expect missing(tab)
+    == ["1 passenger is missing from this list, and would lose their seat:", "Rita, of Silva"]
+  tab.type("Passenger list", one_bruno)
+  expect missing(tab) == [
+    "2 passengers are missing from this list, and would lose their seats:",
+    "Rita, of Silva",
+    "Bruno",
+  ]
+  tab.type("Passenger list", "{rows}\nRITA;silva")
+  expect not tab.screen().contains("missing") and tab.is_visible("5 passengers")
+
+  tab.type("Passenger list", rows)
+  tab.click("Apply")
+  expect tab.is_visible("4 of 4")
+  tab.click("Undo")
+  expect passenger_rows(tab).has("Silva | Ana, Caio, Rita | 3 | Bus 1 | As booked")
+}
