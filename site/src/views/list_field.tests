@@ -1,4 +1,5 @@
 import test_tabs { BrowserTab, css, open_tab, wait }
+import unicode
 import ../rules/samples { short_list }
 import ./steps { apply_list, open_file, passenger_rows, paste_list, short_list_rows }
 
@@ -258,4 +259,47 @@ test "the preview names the passengers that a list would drop, and she can still
   expect tab.is_visible("4 of 4")
   tab.click("Undo")
   expect passenger_rows(tab).has("Silva | Ana, Caio, Rita | 3 | Bus 1 | As booked")
+}
+
+// There are few names and families, so that they repeat.
+data Fan { is_ana: Bool, is_silva: Bool?, is_shouted: Bool }
+
+fn Fan.cells(self) -> List<Text> {
+  family: Text = match @is_silva {
+    none => ""
+    some(true) => "Silva"
+    some(false) => "Conceição"
+  }
+
+  [if @is_ana { "Ana" } else { "João" }, family]
+}
+
+fn list_of(fans: [Fan]) -> Text {
+  rows = fans.map(fan => if fan.is_shouted {
+    unicode.upper(fan.cells().join(";"))
+  } else {
+    fan.cells().join(";")
+  })
+
+  "name;family\n{rows.join("\n")}"
+}
+
+test "whatever the two lists, the preview names just those who would lose their seats" (
+  mine: [Fan; 6],
+  next: [Fan; 5],
+) {
+  set_time_limit(120s)
+  var unmatched = mine.map(fan => fan.cells())
+  for fan in next {
+    if unmatched.find(fan.cells()) is some(at) { unmatched.remove(at) }
+  }
+
+  tab = open_tab("/")
+  apply_list(tab, list_of(mine))
+  paste_list(tab, list_of(next))
+  expect tab.texts(css(".missing li")).map(line => unicode.lower(line)).sorted()
+    == unmatched
+      .map(cells => unicode.lower(cells.filter(cell => cell != "").join(", of ")))
+      .sorted()
+  expect missing(tab)[0].starts_with("{unmatched.size} passenger")
 }
