@@ -27,6 +27,7 @@ speed, and a stop with no free bay only makes a rest longer.
 |-|-|-|
 | A list is taken whole or not at all. | If a list is taken, each row that was read is exactly one passenger, booked with their whole family. If one of them names a bus, that's their bus, and the seating overfills none. Rows are called faulty if, and only if, there's a blank name, a bad bus, a second bus for a family, or a row that was marked as misread. Each booking sets out whole, on its bus. | Reading the text into rows and columns, and marking the misread ones, so no proof says that every line of her list becomes a passenger. Ditto marks are tried in every cell of two short rows. Which spellings are one family, and what it's called. Which rows the faults name, that a sound list that fits is taken, and which bus the seating rule picks, which is compared with a slow model. That a refused list changes nothing, and that a download loads back the same. |
 | A late ticket adds one passenger, drops no event and moves nobody else. | If a ticket is sold, the family that she chose has the newcomer as its last member, on the same bus, and every other booking, the hours and the events are as they were. A new family name isn't empty or another family's. That nobody moves is checked on every sale, by playing the night with and without the newcomer. The check is proved to catch any family that's in another place, or waiting for another bus, at any minute. | That the check plays all of her events. That a blank name is refused. That a ticket is sold whenever there's a seat all night, which is compared with a slow model, and the reason for a refusal. That the buses' times don't change, nor the forecasts for earlier minutes. That the page passes the family that she pressed, keeps the clock, and saves, undoes and redoes the ticket. |
+| A new list's preview says who would lose their seat. | Each name and family is counted as missing just as many times as her list has it more often than the new one. | Gathering the names from each list, which spellings match, their order, and that the page shows the count and the first ten. |
 | The sheets have one box for each passenger. | Each family is listed once for the bus or the stop where it is at that minute, and nowhere else. | That the page draws a box for each of its members, and the stops and the pickups. That the paper is A4, in black on white, with 44 passengers on a page. |
 | No sheet invites cutting a rest. | No latest safe departure on a sheet is earlier than the end of the rest that's listed beside it. | That the listed end is when the bus stops resting, and that the forecast departure is no earlier. That every other safe time is still given, and the sheet's words. |
 | Every passenger is on one bus or at one known stop. | A family has exactly one place, which is a stop or a bus that exists. Every minute has all the families that set out. | That every made-up ticket becomes a passenger. |
@@ -63,6 +64,7 @@ added to, and a passenger list against the seats each time that it's made or rea
 - If any member names a bus, the whole family rides it. The others are seated largest first, ties in the list's order, each on the bus with the most free seats, ties to the lowest number.
 - A faulty list changes nothing. The page shows every row that's misread, or has a blank name, a bad bus or a second bus for its family, numbered as in a spreadsheet. A row that has only a phone number, say, has a blank name. Reading stops at a row whose quotes can't be made out.
 - Once the rows are sound, a list is still refused if it has no passengers or over 528, over 44 booked on one bus, or a family that the seating rule can't place. So is one with no name column, and a file that isn't UTF-8.
+- While her own list is in use, the preview of a sound list says how many of her passengers it lacks, and names the first ten with their families, in her list's order. They're matched by name and family, ignoring case and counting repeats, so a corrected spelling counts as a missing passenger. She can still apply it.
 - Applying a list starts the night over, even if it's the list that's in use. So does *Use made-up passengers*, once it's applied. The list survives a reload, *Start over* and new hours.
 - All twelve buses go, and an empty one can rescue. A bus that ends the night empty doesn't count in the headline, the rescue's forecast, "Last bus in" or "First to last", though it takes a bay and its overflows count. If an empty bus breaks down, the page speaks of no rescue.
 - Staggering counts late fans, and not late buses.
@@ -101,7 +103,7 @@ added to, and a passenger list against the seats each time that it's made or rea
 
 site/src/rules/ has the rules and their claims, with no vars or views. Start with bus.stet,
 manifest.stet and rehearsal.stet. A passenger list goes through spreadsheet.stet and then
-seating.stet, and late_ticket.stet adds to one. hours.stet and sightings.stet are only for proofs,
+seating.stet, late_ticket.stet adds to one, and missing.stet compares two. hours.stet and sightings.stet are only for proofs,
 and carry what one minute does to a bus (`is_one_minute`) over a whole night. The state is in
 console.stet, playback.stet and proposal.stet, and site/src/views/ draws it.
 

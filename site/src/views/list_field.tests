@@ -1,5 +1,4 @@
 import test_tabs { BrowserTab, css, open_tab, wait }
-import unicode
 import ../rules/samples { short_list }
 import ./steps { apply_list, open_file, passenger_rows, paste_list, short_list_rows }
 
@@ -261,45 +260,46 @@ test "the preview names the passengers that a list would drop, and she can still
   expect passenger_rows(tab).has("Silva | Ana, Caio, Rita | 3 | Bus 1 | As booked")
 }
 
-// There are few names and families, so that they repeat.
-data Fan { is_ana: Bool, is_silva: Bool?, is_shouted: Bool }
-
-fn Fan.cells(self) -> List<Text> {
-  family: Text = match @is_silva {
-    none => ""
-    some(true) => "Silva"
-    some(false) => "Conceição"
-  }
-
-  [if @is_ana { "Ana" } else { "João" }, family]
-}
-
-fn list_of(fans: [Fan]) -> Text {
-  rows = fans.map(fan => if fan.is_shouted {
-    unicode.upper(fan.cells().join(";"))
-  } else {
-    fan.cells().join(";")
-  })
-
-  "name;family\n{rows.join("\n")}"
-}
-
-test "whatever the two lists, the preview names just those who would lose their seats" (
-  mine: [Fan; 6],
-  next: [Fan; 5],
-) {
+test "ten of the missing are named, and the rest are counted" {
   set_time_limit(120s)
-  var unmatched = mine.map(fan => fan.cells())
-  for fan in next {
-    if unmatched.find(fan.cells()) is some(at) { unmatched.remove(at) }
-  }
-
   tab = open_tab("/")
-  apply_list(tab, list_of(mine))
-  paste_list(tab, list_of(next))
-  expect tab.texts(css(".missing li")).map(line => unicode.lower(line)).sorted()
-    == unmatched
-      .map(cells => unicode.lower(cells.filter(cell => cell != "").join(", of ")))
-      .sorted()
-  expect missing(tab)[0].starts_with("{unmatched.size} passenger")
+  apply_list(tab, families_of_five(3))
+  ten: List<Text> = List.filled_by(10, fan => "Fan {fan + 5}, of F{fan / 5 + 2}")
+  paste_list(tab, families_of_five(1))
+  expect missing(tab)[1..] == ten
+  tab.type("Passenger list", families_of_five(1).replace("Fan 4,F1", "Fan 4,F2"))
+  expect missing(tab)
+    == [
+      "11 passengers are missing from this list, and would lose their seats. The first 10 are:",
+      "Fan 4, of F1",
+    ] + ten[..9]
+}
+
+test "nobody is missing from the made-up passengers, until a late ticket in any tab makes them hers" {
+  set_time_limit(120s)
+  (first, second) = (open_tab("/"), open_tab("/"))
+  paste_list(first, short_list)
+  expect not first.screen().contains("missing")
+  add_rita(second, "Araújo Martins")
+  expect missing(first)[0].starts_with("445 passengers are missing")
+
+  // Her list is in use until she applies another.
+  first.click("Use made-up passengers")
+  first.type("Passenger list", short_list)
+  expect missing(first)[0].starts_with("445 passengers are missing")
+  first.type("Passenger list", "name,bus\nAna,13")
+  expect not first.screen().contains("missing")
+}
+
+test "Apply shows without scrolling under ten missing passengers, on a small laptop" {
+  set_time_limit(120s)
+  tab = open_tab("/")
+  tab.resize(1280, 720)
+  apply_list(
+    tab,
+    "name;family\n" + "Maria Aparecida dos Santos;Albuquerque Nascimento\n".repeat(12),
+  )
+  paste_list(tab, short_list)
+  button = tab.bounding_box("Apply")
+  expect missing(tab).size == 11 and button.y + button.height < 720.0
 }

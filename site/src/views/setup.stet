@@ -3,6 +3,7 @@ import widgets/dialog
 import ../console
 import ../rules/club { EscortTime, FansPerBus, Setup, StartTime, bus_count }
 import ../rules/manifest { seats }
+import ../rules/missing { Passenger }
 import ../words
 import ./list_field { Draft, ListField }
 
@@ -108,10 +109,31 @@ pub view SetupDialog(on.close) {
         </div>
         <ListField draft={edit @draft} reading={@reading}/>
       </div>
+      if @reading is :ready(list) and console.setup.own_list is some(mine) {
+        <Missing all={missing.left_off(mine, list)}/>
+      }
       <footer>
         <button type="button" on.click={on.close()}>"Cancel"</button>
         <button class="primary" disabled={@reading is :refused(_)}>"Apply"</button>
       </footer>
     </form>
   </dialog.Dialog>
+}
+
+const most_named = 10
+
+view Missing(all: List<Passenger>) {
+  if all.is_empty() { return }
+  count = all.size.with_noun("passenger is", "passengers are")
+  seats_lost = if all.size == 1 { "their seat" } else { "their seats" }
+  lead_in = if all.size > most_named { ". The first {most_named} are:" } else { ":" }
+
+  <div class="missing" role="status">
+    <p class="tight">"{count} missing from this list, and would lose {seats_lost}{lead_in}"</p>
+    <ul>
+      for i, fan in all[..min(all.size, most_named)] key i {
+        <li>{fan.name} if not fan.surname.is_empty() { ", of {fan.surname}" }</li>
+      }
+    </ul>
+  </div>
 }
