@@ -99,6 +99,13 @@ added to, and a passenger list against the seats each time that it's made or rea
 - A night has at most 500 changes and 50 relief buses, so that it opens in seconds. The page refuses one more, so at either limit stranded fans may get no rescue until she undoes something or winds back.
 - A saved rehearsal gives way to a fresh one, with a notice, if it's damaged, is over those limits, has a list that the buses can't carry, has events out of order or past three days, or orders a bus to wait over a day or rest at more than 8 stops.
 
+## Known limits
+
+- Events move with the starting hour. If the first bus leaves an hour earlier, a breakdown at 22:40 becomes one at 21:40.
+- Closing Set up, even by a click beside it, discards a pasted list without asking.
+- Times have no day, so a bus that's held for a day or more can show an hour that looks on time.
+- A file with a million blank rows, as a spreadsheet may save, is read rightly but slowly: it freezes Set up for most of a minute, and then for seconds at each key.
+
 ## The code
 
 site/src/rules/ has the rules and their claims, with no vars or views. Start with bus.stet,
