@@ -53,12 +53,13 @@ added to, and a passenger list against the seats each time that it's made or rea
 
 - The first row that isn't blank names the columns, in any order or case: name, family and bus, or nome, família and ônibus, which may also be spelled familia and onibus. Only name is required. If two columns have one meaning, the first counts.
 - That row also decides whether cells are separated by commas, semicolons or tabs: it's whichever finds the most of the three columns, ties going to the tab and then the semicolon. If it has just one cell, a comma or a semicolon is part of a name. Cells may be quoted. Other columns, blank rows, a byte order mark and spaces around a cell are ignored.
-- A cell that runs over several lines is a fault if it holds the list's separator, or is a name, family or bus, since two ditto marks would otherwise swallow the rows between them. So is one whose first and last lines are both blank, which is how a ditto mark at the end of one row and the start of another reads. The fault names the row where the cell starts.
+- A cell that runs over several lines is a fault if it holds the list's separator, or is a name, family or bus, since two ditto marks would otherwise swallow the rows between them. So is one that begins with a line break and ends with another, a tab or a space, which is how a ditto mark at the end of one row and the start of another reads. The fault names the row where the cell starts.
 - A row with anything but blanks beyond the heading row's last cell is a fault, and so is a name with a tab inside it. A blank heading still counts as a cell.
 - Those rules don't catch every misread row, so the preview's totals are worth a look:
   - A footer or a repeated heading still gets a seat, unless it has another fault, such as "Ônibus" for its bus.
   - An unquoted separator still shifts a row's cells if its last ones are blank or left off. Under `Nome,Endereço,Família`, `Ana,Rua A, 10,` is of the family "10".
   - A row with commas or semicolons, under a list with another separator, is all one cell, which may be taken for a name. A tab in a family is kept.
+  - In a column that's ignored, a quote that ends one row and a later one that touches a word, as in `Bia"`, read as a note of several lines if no separator comes between.
   - A ditto mark never means "the same as above". Two side by side read as one cell, so that fan has a seat, but may lose their family or bus.
 - Each further row is one passenger, even if names repeat. Rows with the same family, ignoring case, are one family, spelled as in its first row. A blank family travels alone. The bus is 1 to 12, or blank.
 - If any member names a bus, the whole family rides it. The others are seated largest first, ties in the list's order, each on the bus with the most free seats, ties to the lowest number.

@@ -102,9 +102,9 @@ fn Line.runs_on(self, separator: csv.Separator, one_line_places: [Size?]) -> Boo
     if not has_line_break(cell) { continue }
     if cell.has(separator) or one_line_places.has(place) { return true }
 
-    // If one mark ends a row and the other begins one, there's no separator between them.
-    parts = cell.replace("\r", "\n").split('\n').list()
-    if parts[0].is_blank() and parts[parts.size - 1].is_blank() { return true }
+    // If the first mark ends its row, there may be no separator, but neither mark touches a word.
+    first_line = cell.cut('\n').0.cut('\r').0
+    if first_line.is_blank() and cell[cell.size - 1].is_space() { return true }
   }
 
   false

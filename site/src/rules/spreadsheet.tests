@@ -97,6 +97,10 @@ test "a name, a family or a bus has one line, and another cell may have more if 
   expect names_in("{heading}Ana;;;{cell}\nBia;;;\"a,\tb\n\nc\"") == ["Ana", "Bia"]
 }
 
+test "a ditto mark at the end of a row can't swallow one that was pasted with tabs" {
+  expect faults_of("name;phone\nCaio;\"\nRita\t\"\nDavi;1") == [:misread(2, :runs_on)]
+}
+
 test "a heading may have two lines, but can't swallow a row" {
   expect names_in("name;\"Phone\nnumber\"\nAna;1") == ["Ana"]
   expect faults_of("\nname;\"\nAna;\"\n;1") == [:misread(2, :runs_on), :no_name(3)]
