@@ -86,7 +86,11 @@ pub fn plain_name(text: Str) -> Text { plain_surname(text).replace("\t", " ") }
 pub fn plain_surname(text: Str) -> Text { text.replace("\r", " ").replace("\n", " ") }
 
 pub fn Booking.plain(self) -> Booking {
-  Booking { surname: plain_surname(@surname), members: @members.map(name => plain_name(name)), bus: @bus }
+  Booking {
+    surname: plain_surname(@surname),
+    members: @members.map(name => plain_name(name)),
+    bus: @bus,
+  }
 }
 
 pub fn booked_on(booked: [Booking], bus: Int) -> Int {

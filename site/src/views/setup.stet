@@ -124,6 +124,7 @@ const most_named = 10
 
 view Missing(all: List<Passenger>) {
   if all.is_empty() { return }
+
   count = all.size.with_noun("passenger is", "passengers are")
   seats_lost = if all.size == 1 { "their seat" } else { "their seats" }
   lead_in = if all.size > most_named { ". The first {most_named} are:" } else { ":" }
@@ -132,7 +133,9 @@ view Missing(all: List<Passenger>) {
     <p class="tight">"{count} missing from this list, and would lose {seats_lost}{lead_in}"</p>
     <ul>
       for i, fan in all[..min(all.size, most_named)] key i {
-        <li>{fan.name} if not fan.surname.is_empty() { ", of {fan.surname}" }</li>
+        <li>
+          {fan.name} if not fan.surname.is_empty() { ", of {fan.surname}" }
+        </li>
       }
     </ul>
   </div>
