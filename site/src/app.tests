@@ -1,4 +1,5 @@
 import test_tabs { css, open_tab, wait }
+import ./views/steps { break_down }
 
 with test_tabs
 
@@ -130,9 +131,7 @@ test "the page survives being used at random" {
 
 test "Redo stops the clock at the breakdown, while the buses behind can still help" {
   tab = open_tab("/")
-  tab.type("Time", "60")
-  tab.click("Bus 6")
-  tab.click("Break it down")
+  break_down(tab, "Bus 6", 60)
   tab.click("Undo")
   tab.click("Play")
   wait(1s)

@@ -1,4 +1,5 @@
 import test_tabs { css, open_tab, wait }
+import ./steps
 
 with test_tabs
 
@@ -52,8 +53,7 @@ test "a bus that has arrived can't be broken down" {
 
 test "a change in the past says what it drops, and Undo brings that back" {
   tab = open_tab("/")
-  tab.type("Time", "60")
-  tab.click("Break it down")
+  steps.break_down(tab, "Bus 1", 60)
   tab.type("Time", "30")
   tab.click("Hold it 15 min")
   expect tab.is_visible("The night now goes differently, without 1 later event. Undo puts it back.")

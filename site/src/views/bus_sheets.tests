@@ -1,7 +1,7 @@
 import test_tabs { BrowserTab, css, open_tab, wait }
 import ../rules/rehearsal
 import ../rules/samples { short_list }
-import ./steps { apply_list, break_down, rescue_bus_1_of_the_short_list }
+import ./steps { apply_list, break_down, rescue_bus_1_of_the_short_list, set_escort }
 
 with test_tabs
 
@@ -139,9 +139,7 @@ const never_cut = "Never cut a rest short, even if the bus is late."
 test "a sheet says Rest first in place of a time that would cut the rest short" {
   set_time_limit(120s)
   tab = open_tab("/")
-  tab.click("Set up")
-  tab.type("Escort", "{(24 + 7) * 60 + 15}")
-  tab.click("Apply")
+  set_escort(tab, "07:15")
   tab.click("Stagger the rests")
   tab.click("Print bus sheets")
   expect stops(tab, "Bus 12")[3] == "Perdões | 01:23 | Rest first | Until 01:23"

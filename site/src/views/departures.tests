@@ -1,4 +1,5 @@
 import test_tabs { BoundingBox, css, open_tab }
+import ./steps { break_down }
 
 with test_tabs
 
@@ -68,7 +69,7 @@ test "a pickup brings forward the latest departures before it, and not those aft
   // Bus 1 is just past Itaguara, and Bus 4 has yet to reach it.
   tab.type("Time", "85")
   expect tab.texts(css("[data-cell^='4-'] strong"))[1..3].join(" ") == "23:34 00:24"
-  tab.click("Break it down")
+  break_down(tab, "Bus 1", 85)
   tab.click("Send this rescue")
   expect tab.texts(css("[data-cell^='4-'] strong"))[1..3].join(" ") == "23:26 00:24"
 }
@@ -77,7 +78,7 @@ test "a stop that's behind a bus can't be changed, and a broken bus has none ahe
   tab = open_tab("/")
   tab.type("Time", "82")
   expect tab.is_disabled(css("[data-cell='2-1']")) and not tab.is_disabled(css("[data-cell='2-2']"))
-  tab.click("Break it down")
+  break_down(tab, "Bus 1", 82)
   expect tab.count(css("[data-cell^='1-']")) == 2
 }
 
@@ -141,6 +142,6 @@ test "on a desktop, the whole table shows, whatever is in it" {
     if tab.count(cell) == 1 { tab.click(cell) }
   }
 
-  tab.click("Break it down")
+  break_down(tab, "Bus 1", 0)
   expect tab.is_visible("broken") and not tab.overflows_horizontally(css(".departures"))
 }

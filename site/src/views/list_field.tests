@@ -1,6 +1,8 @@
 import test_tabs { BrowserTab, css, open_tab, wait }
 import ../rules/samples { short_list }
-import ./steps { apply_list, open_file, passenger_rows, paste_list, short_list_rows }
+import ./steps {
+  apply_list, move_escort, open_file, passenger_rows, paste_list, set_escort, short_list_rows,
+}
 
 with test_tabs
 
@@ -20,9 +22,7 @@ test "a pasted list shows its loads, and once applied outlasts a reload, Start o
   expect passenger_rows(tab) == short_list_rows
 
   tab.click("Hold it 15 min")
-  tab.click("Set up")
-  tab.type("Escort", "{(24 + 9) * 60}")
-  tab.click("Apply")
+  set_escort(tab, "09:00")
   expect tab.count(css(".entry")) == 1
   tab.click("Start over")
   tab.reload()
@@ -152,7 +152,7 @@ test "a form that was left open keeps the list that another tab has loaded, and 
   first.type("Tickets", "40")
   apply_list(second, short_list)
   second.click("Hold it 15 min")
-  first.type("Escort", "{(24 + 9) * 60}")
+  move_escort(first, "09:00")
   first.click("Apply")
   expect second.is_visible("8 of 8") and second.count(css(".entry")) == 1
 }

@@ -1,13 +1,12 @@
-import test_tabs { BrowserTab, css, open_tab }
+import test_tabs { css, open_tab }
 import ../rules/club
+import ./steps { break_down, set_escort, set_tickets }
 
 test "the log leads back to each event, and starting over can be undone" with test_tabs {
   tab = open_tab("/")
   tab.type("Time", "30")
   tab.click("Hold it 15 min")
-  tab.type("Time", "60")
-  tab.click("Bus 3")
-  tab.click("Break it down")
+  break_down(tab, "Bus 3", 60)
   tab.click("22:10 Bus 1 held 15 min")
   expect tab.texts(css(".clock")) == ["22:10"]
   expect tab.texts(css(".ahead")) == ["22:40 Bus 3 broke down"]
@@ -22,7 +21,7 @@ test "the log says what each change of plan and each rescue was" with test_tabs 
   tab = open_tab("/")
   for _ in 0..2 { tab.click(css("[data-cell='2-2']")) }
   tab.click("Stagger the rests")
-  tab.click("Break it down")
+  break_down(tab, "Bus 1", 0)
   tab.click("Send this rescue")
   families = club.bookings(37).count(booking => booking.bus == 0)
   expect tab.texts(css(".entry")) == [
@@ -32,12 +31,6 @@ test "the log says what each change of plan and each rescue was" with test_tabs 
     "21:40 Bus 1 broke down",
     "21:40 Rescue sent for {families} families",
   ]
-}
-
-fn apply_setup(tab: BrowserTab, slider: Str, value: Int) {
-  tab.click("Set up")
-  tab.type(slider, "{value}")
-  tab.click("Apply")
 }
 
 test "Start over and new tickets say how many events went, and Undo brings them back"
@@ -51,7 +44,7 @@ test "Start over and new tickets say how many events went, and Undo brings them 
 
   // An event that's ahead of the clock counts too.
   tab.type("Time", each("60", "30"))
-  if each(true, false) { tab.click("Start over") } else { apply_setup(tab, "Tickets", 40) }
+  if each(true, false) { tab.click("Start over") } else { set_tickets(tab, 40) }
   expect tab.is_visible("2 events were dropped. Undo brings them back until the page is reloaded.")
   expect tab.count(css(".entry")) == 0
   tab.click("Undo")
@@ -60,9 +53,9 @@ test "Start over and new tickets say how many events went, and Undo brings them 
 
 test "there's only a notice if an event went" with test_tabs {
   tab = open_tab("/")
-  apply_setup(tab, "Tickets", 40)
+  set_tickets(tab, 40)
   tab.click("Hold it 15 min")
-  apply_setup(tab, "Escort", (24 + 9) * 60)
+  set_escort(tab, "09:00")
   expect tab.count(css(".entry")) == 1 and not tab.screen().contains("dropped")
   tab.click("Start over")
   expect tab.is_visible("1 event was dropped. Undo brings it back until the page is reloaded.")

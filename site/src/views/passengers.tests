@@ -4,7 +4,9 @@ import ../rules/club
 import ../rules/rehearsal { Rehearsal }
 import ../rules/samples
 import ../rules/spreadsheet
-import ./steps
+import ./steps {
+  break_down, download_and_open, passenger_rows, rescue_bus_1_of_the_short_list, short_list_rows,
+}
 
 test "a family can be followed from its bus, to a stop, to another bus" with test_tabs {
   booking = club.bookings(37).first_where(first => first.members.size > 2) else panic("no family")
@@ -15,8 +17,7 @@ test "a family can be followed from its bus, to a stop, to another bus" with tes
   who: List<Text> = [booking.surname, booking.members.join(", "), "{booking.members.size}"]
   expect tab.texts(css("td")) == who + ["Bus 1", "As booked", "Add a relative"]
 
-  tab.type("Time", "190")
-  tab.click("Break it down")
+  break_down(tab, "Bus 1", 190)
   expect tab.texts(css("td")) == who + ["Perdões stop", "Stranded", "Add a relative"]
   expect tab.is_visible("Head count at 00:50: 408 on buses and 36 at stops.")
 
@@ -33,26 +34,25 @@ test "lone fans are listed under their own names, even if they share one" with t
   tab = open_tab("/")
   setup = club.Setup { own_list: spreadsheet.read(samples.short_list) }
   tab.store(:local, "rehearsal", json.encode(Rehearsal { setup }))
-  expect steps.passenger_rows(tab) == steps.short_list_rows
+  expect passenger_rows(tab) == short_list_rows
 }
 
 test "the download has the buses as booked, even after a rescue" with test_tabs {
   tab = open_tab("/")
-  steps.rescue_bus_1_of_the_short_list(tab)
+  rescue_bus_1_of_the_short_list(tab)
   tab.type("Time", "180")
-  expect steps.passenger_rows(tab)
-    .has("Conceição | Ana, Davi, Elisa | 3 | Bus 8 | Moved from Bus 1")
-  steps.download_and_open(tab)
+  expect passenger_rows(tab).has("Conceição | Ana, Davi, Elisa | 3 | Bus 8 | Moved from Bus 1")
+  download_and_open(tab)
   expect tab.texts(css(".total strong")) == ["8 passengers"]
   tab.click("Apply")
-  expect steps.passenger_rows(tab) == steps.short_list_rows
+  expect passenger_rows(tab) == short_list_rows
 }
 
 test "the made-up passengers can be downloaded and loaded" with test_tabs {
   tab = open_tab("/")
-  made_up = steps.passenger_rows(tab)
-  steps.download_and_open(tab)
+  made_up = passenger_rows(tab)
+  download_and_open(tab)
   expect tab.has_text(css(".total"), "444 passengers in 153 families.")
   tab.click("Apply")
-  expect tab.is_visible("330 of 444") and steps.passenger_rows(tab) == made_up
+  expect tab.is_visible("330 of 444") and passenger_rows(tab) == made_up
 }

@@ -5,7 +5,9 @@ import ../rules/rehearsal { Event, Rehearsal }
 import ../rules/rescue { Rescue, Transfer }
 import ../rules/samples { short_list }
 import ../rules/spreadsheet
-import ./steps { apply_list, break_down, passenger_rows, short_list_rows }
+import ./steps {
+  apply_list, break_down, download_and_open, move_escort, passenger_rows, short_list_rows,
+}
 
 with test_tabs
 
@@ -72,7 +74,7 @@ test "a lone fan is asked for a family name, which can't be blank or another fam
     "Silva | Ana, Caio | 2 | Bus 3 | As booked",
   ]
   expect passenger_rows(tab) == rows
-  steps.download_and_open(tab)
+  download_and_open(tab)
   expect tab.texts(css(".total strong")) == ["9 passengers"]
   tab.click("Apply")
   expect passenger_rows(tab) == rows
@@ -142,7 +144,7 @@ test "a made-up family's relative keeps the clock and the later events, and make
   expect tab.is_visible("Your list of 445 passengers is in use.")
 
   // New hours keep both the ticket and the night.
-  tab.type("Escort", "{(24 + 9) * 60}")
+  move_escort(tab, "09:00")
   tab.click("Apply")
   expect tab.is_visible("445 of 445") and tab.texts(css(".entry")) == events
   tab.click("Undo")

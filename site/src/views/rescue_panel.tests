@@ -1,13 +1,12 @@
 import test_tabs { BrowserTab, css, open_tab, wait }
 import ../rules/samples { short_list }
-import ./steps { apply_list, break_down }
+import ./steps { apply_list, break_down, set_escort, set_first_bus }
 
 with test_tabs
 
 test "the first bus's fans are shared among the buses behind that have time to stop" {
   tab = open_tab("/")
-  tab.type("Time", "60")
-  tab.click("Break it down")
+  break_down(tab, "Bus 1", 60)
   expect tab.is_visible("36 fans need seats")
   expect tab.texts(css(".method")) == ["The buses behind have room for every family, whole."]
 
@@ -34,9 +33,7 @@ test "the first bus's fans are shared among the buses behind that have time to s
 
 test "the last bus has nobody behind it, so a relief bus is hired" {
   tab = open_tab("/")
-  tab.type("Time", "48")
-  tab.click("Bus 12")
-  tab.click("Break it down")
+  break_down(tab, "Bus 12", 48)
 
   // It leaves in 45 minutes, takes 14 over the 17 km, and 8 to load.
   expect tab.texts(css(".ride")) == ["Bus 13 (relief) takes 35 at km 17, by 23:35"]
@@ -54,12 +51,7 @@ test "the last bus has nobody behind it, so a relief bus is hired" {
 
 test "a town that sends two relief buses is named once" {
   tab = open_tab("/")
-  tab.type("Time", "60")
-  for bus in ["Bus 11", "Bus 12"] {
-    tab.click(bus)
-    tab.click("Break it down")
-  }
-
+  for bus in ["Bus 11", "Bus 12"] { break_down(tab, bus, 60) }
   expect tab.texts(css(".method")) == [
     "No room was found behind for every family. 2 relief buses can leave Belo Horizonte in 45 min.",
   ]
@@ -69,9 +61,7 @@ test "a rescue ends as its proposal said" {
   set_time_limit(120s)
   tab = open_tab("/")
   tab.click("Stagger the rests")
-  tab.type("Time", "60")
-  tab.click("Bus 8")
-  tab.click("Break it down")
+  break_down(tab, "Bus 8", 60)
   if each(false, true) { tab.click("Use only relief buses") }
   promised = tab.texts(css(".result"))
   tab.click("Send this rescue")
@@ -83,8 +73,7 @@ test "a rescue ends as its proposal said" {
 
 test "buses that go by while she waits are no longer offered" {
   tab = open_tab("/")
-  tab.type("Time", "60")
-  tab.click("Break it down")
+  break_down(tab, "Bus 1", 60)
   tab.click("Play")
   wait(4s)
   tab.click("Pause and find seats")
@@ -93,19 +82,16 @@ test "buses that go by while she waits are no longer offered" {
 
 test "if a rescuer breaks down, its own fans and those it was going for all need seats" {
   tab = open_tab("/")
-  tab.type("Time", "60")
-  tab.click("Break it down")
+  break_down(tab, "Bus 1", 60)
   tab.click("Send this rescue")
-  tab.click("Bus 4")
-  tab.click("Break it down")
+  break_down(tab, "Bus 4", 60)
   expect tab.is_visible("40 fans need seats")
 }
 
 test "a rescue that can't make the escort says so" {
   tab = open_tab("/")
   tab.click("Stagger the rests")
-  tab.type("Time", "540")
-  tab.click("Break it down")
+  break_down(tab, "Bus 1", 540)
   tab.click("Use only relief buses")
   expect tab.texts(css(".method")) == ["1 relief bus can leave Extrema in 45 min."]
 
@@ -115,20 +101,16 @@ test "a rescue that can't make the escort says so" {
 
 test "a rescue that hires a relief bus doesn't make another bus late for nothing" {
   tab = open_tab("/")
-  tab.click("Set up")
-  tab.type("Escort", "{(24 + 7) * 60 + 30}")
-  tab.click("Apply")
+  set_escort(tab, "07:30")
   tab.click("Stagger the rests")
-  tab.type("Time", "20")
-  tab.click("Bus 4")
-  tab.click("Break it down")
+  break_down(tab, "Bus 4", 20)
   expect tab.has_text(css(".method"), "1 relief bus")
   expect tab.has_text(css(".result"), "Everyone makes the escort.")
 }
 
 test "a double click sends one rescue" {
   tab = open_tab("/")
-  tab.click("Break it down")
+  break_down(tab, "Bus 1", 0)
   tab.click("Use only relief buses")
   tab.double_click("Send this rescue")
   expect tab.count(css(".lane")) == 13 and tab.count(css(".entry")) == 2
@@ -136,7 +118,7 @@ test "a double click sends one rescue" {
 
 test "a proposal names each of the broken bus's families under one bus, and nobody else" {
   tab = open_tab("/")
-  tab.click("Break it down")
+  break_down(tab, "Bus 1", 0)
   lists = tab.texts(css(".families"))
   for booking in club.bookings(37) {
     expect lists.count(list => list.contains(booking.name()))
@@ -149,7 +131,7 @@ test "a proposal names each of the broken bus's families under one bus, and nobo
 
 test "a proposal takes no account of what she did later in the night" {
   tab = open_tab("/")
-  tab.click("Break it down")
+  break_down(tab, "Bus 1", 0)
   promised = tab.texts(css(".result"))
   tab.type("Time", "60")
   tab.click("Bus 6")
@@ -160,22 +142,17 @@ test "a proposal takes no account of what she did later in the night" {
 
 test "asking for only relief buses lasts for one rescue" {
   tab = open_tab("/")
-  tab.click("Break it down")
+  break_down(tab, "Bus 1", 0)
   tab.click("Use only relief buses")
   tab.click("Send this rescue")
-  tab.click("Bus 2")
-  tab.click("Break it down")
+  break_down(tab, "Bus 2", 0)
   expect not tab.is_checked("Use only relief buses")
 }
 
 // With the escort at 08:20, the buses behind Bus 6 have the seats, but Bus 12 hasn't the time.
 fn break_bus_6_before_a_later_escort(tab: BrowserTab) {
-  tab.click("Set up")
-  tab.type("Escort", "{(24 + 8) * 60 + 20}")
-  tab.click("Apply")
-  tab.type("Time", "60")
-  tab.click("Bus 6")
-  tab.click("Break it down")
+  set_escort(tab, "08:20")
+  break_down(tab, "Bus 6", 60)
 }
 
 test "a relief bus is hired if spare seats would make fans miss the escort" {
@@ -258,14 +235,10 @@ test "every change to the rehearsal clears a choice, and moving the clock doesn'
   step = each(Step.all)
   match step {
     :hold => tab.click("Hold it 15 min")
-    :breakdown => tab.click("Break it down")
+    :breakdown => break_down(tab, "Bus 1", 60)
     :rest => tab.click(css("[data-cell='1-2']"))
     :stagger => tab.click("Stagger the rests")
-    :hours => {
-      tab.click("Set up")
-      tab.type("First bus", "{21 * 60}")
-      tab.click("Apply")
-    }
+    :hours => set_first_bus(tab, "21:00")
     :late_ticket => {
       tab.click("Passengers")
       tab.click(css("tbody tr:first-child td button"))
@@ -297,9 +270,7 @@ test "a choice of spare seats gives way once the proposal hires nothing extra" {
 
 test "a relief bus is hired if it saves some fans, though not all" {
   tab = open_tab("/")
-  tab.type("Time", "505")
-  tab.click("Bus 10")
-  tab.click("Break it down")
+  break_down(tab, "Bus 10", 505)
   expect tab.texts(css(".method")) == [
     "1 relief bus can leave Extrema in 45 min. It is hired to keep fans on time: 172 fans would be late without it.",
   ]
@@ -314,12 +285,7 @@ test "a relief bus is hired if it saves some fans, though not all" {
 
 test "if there's no room for some, the panel says which hires are only for time" {
   tab = open_tab("/")
-  tab.type("Time", "355")
-  for bus in ["Bus 4", "Bus 6"] {
-    tab.click(bus)
-    tab.click("Break it down")
-  }
-
+  for bus in ["Bus 4", "Bus 6"] { break_down(tab, bus, 355) }
   expect tab.texts(css(".method")) == [
     "2 relief buses can leave Três Corações in 45 min. 1 of them is hired to keep fans on time: 121 fans would be late without it.",
   ]
@@ -330,9 +296,7 @@ test "if there's no room for some, the panel says which hires are only for time"
 
 test "nothing is hired if a relief bus would leave as many fans late" {
   tab = open_tab("/")
-  tab.type("Time", "200")
-  tab.click("Bus 3")
-  tab.click("Break it down")
+  break_down(tab, "Bus 3", 200)
   expect not tab.is_visible("Use spare seats first")
   tab.click("Use only relief buses")
   expect tab.has_text(css(".result"), "with 74 fans.")
@@ -344,9 +308,7 @@ test "nothing is hired if a relief bus would leave as many fans late" {
 test "nothing is hired if the spare seats get everyone in" {
   tab = open_tab("/")
   tab.click("Stagger the rests")
-  tab.type("Time", "60")
-  tab.click("Bus 8")
-  tab.click("Break it down")
+  break_down(tab, "Bus 8", 60)
   tab.click("Send this rescue")
   expect tab.texts(css(".verdict dd"))[..2].join(", ") == "444 of 444, 07:08"
   expect tab.count(css(".lane")) == 12

@@ -1,4 +1,5 @@
 import test_tabs { css, open_tab }
+import ./steps { break_down }
 
 with test_tabs
 
@@ -11,8 +12,7 @@ test "the two ends of the road have the first bus's hour and the escort's" {
 
 test "a pickup is drawn where the fans are, until its bus breaks down" {
   tab = open_tab("/")
-  tab.type("Time", "60")
-  tab.click("Break it down")
+  break_down(tab, "Bus 1", 60)
 
   // Bus 4 is at km 62, and the fans at km 71. The road is drawn from 70, at 1.65 to the kilometer.
   offered = tab.attribute(css("[aria-label='Bus 4'] .offered"), "d")
@@ -21,8 +21,7 @@ test "a pickup is drawn where the fans are, until its bus breaks down" {
   tab.click("Send this rescue")
   call = css("[aria-label='Bus 4'] .call")
   expect x_after('M', tab.attribute(call, "d")) == 187
-  tab.click("Bus 4")
-  tab.click("Break it down")
+  break_down(tab, "Bus 4", 60)
   expect tab.count(call) == 0
 }
 
@@ -30,8 +29,7 @@ test "a bus that breaks down in a bay frees it for the next one in" {
   tab = open_tab("/")
 
   // Buses 1 to 3 have the bays of Perdões, Bus 4 has overflowed, and Bus 5 is due at minute 192.
-  tab.type("Time", "190")
-  tab.click("Break it down")
+  break_down(tab, "Bus 1", 190)
   expect tab.is_visible(css("[aria-label='Perdões: 2 of 3 bays taken']"))
   tab.type("Time", "192")
   tab.click("Bus 5")

@@ -1,4 +1,5 @@
 import test_tabs { css, open_tab }
+import ./steps { break_down, move_escort, move_first_bus, set_tickets }
 
 with test_tabs
 
@@ -6,8 +7,8 @@ test "new hours keep the plan, and move the deadlines" {
   tab = open_tab("/")
   tab.click("Stagger the rests")
   tab.click("Set up")
-  tab.type("First bus", "{21 * 60}")
-  tab.type("Escort", "{(24 + 6) * 60}")
+  move_first_bus(tab, "21:00")
+  move_escort(tab, "06:00")
   tab.click("Apply")
   expect tab.is_visible("12 buses will miss the 06:00 escort")
   expect tab.texts(css(".verdict dd")) == ["0 of 444", "06:20", "7 min", "0"]
@@ -26,13 +27,10 @@ test "a form that's canceled, or applied untouched, changes nothing" {
 
 test "a new crowd starts the night over, and a sold-out caravan needs a relief bus" {
   tab = open_tab("/")
-  tab.type("Time", "60")
-  tab.click("Break it down")
-  tab.click("Set up")
-  tab.type("Tickets", "44")
-  tab.click("Apply")
+  break_down(tab, "Bus 1", 60)
+  set_tickets(tab, 44)
   expect tab.count(css(".entry")) == 0 and tab.texts(css(".clock")) == ["21:40"]
-  tab.click("Break it down")
+  break_down(tab, "Bus 1", 0)
   expect tab.texts(css(".ride")) == ["Bus 13 (relief) takes 44 at Belo Horizonte, by 22:33"]
 }
 
@@ -40,11 +38,9 @@ test "a form that was left open doesn't wipe out the night that another tab has 
   set_time_limit(120s)
   (first, second) = (open_tab("/"), open_tab("/"))
   first.click("Set up")
-  second.click("Set up")
-  second.type("Tickets", "40")
-  second.click("Apply")
+  set_tickets(second, 40)
   second.click("Hold it 15 min")
-  first.type("Escort", "{(24 + 9) * 60}")
+  move_escort(first, "09:00")
   first.click("Apply")
   expect second.texts(css(".entry")) == ["21:40 Bus 1 held 15 min"]
   expect second.is_visible("480 of 480")

@@ -1,6 +1,35 @@
-// What the page tests do to load a list, and to read one back.
+// The steps that the page tests share.
 import test_tabs { BrowserTab, css }
 import ../rules/samples { short_list }
+
+// A time such as "08:20", as the sliders and the setup have it. The morning is the next day's.
+pub fn time_of_day(time: Str) -> Int {
+  hour = time[..2].to_int() else panic("{time} has no hour")
+  minute = time[3..].to_int() else panic("{time} has no minute")
+  (if hour <= 12 { hour + 24 } else { hour }) * 60 + minute
+}
+
+// A `move_` step needs the Set up form to be open. A `set_` step opens it, and applies it.
+
+pub fn move_first_bus(tab: BrowserTab, time: Str) { tab.type("First bus", "{time_of_day(time)}") }
+
+pub fn move_escort(tab: BrowserTab, time: Str) { tab.type("Escort", "{time_of_day(time)}") }
+
+pub fn set_first_bus(tab: BrowserTab, time: Str) {
+  apply_setup(tab, () => move_first_bus(tab, time))
+}
+
+pub fn set_escort(tab: BrowserTab, time: Str) { apply_setup(tab, () => move_escort(tab, time)) }
+
+pub fn set_tickets(tab: BrowserTab, per_bus: Int) {
+  apply_setup(tab, () => tab.type("Tickets", "{per_bus}"))
+}
+
+fn apply_setup(tab: BrowserTab, fill_in: fn()) {
+  tab.click("Set up")
+  fill_in()
+  tab.click("Apply")
+}
 
 pub fn paste_list(tab: BrowserTab, rows: Str) {
   tab.click("Set up")
@@ -27,6 +56,7 @@ pub fn download_and_open(tab: BrowserTab) {
   open_file(tab, file.body)
 }
 
+// `minute` counts from the first bus, so 60 is 22:40 unless the hours have been changed.
 pub fn break_down(tab: BrowserTab, bus: Str, minute: Int) {
   tab.type("Time", "{minute}")
   tab.click(bus)

@@ -1,6 +1,6 @@
 import test_tabs { css, open_tab }
 import ../rules/samples { short_list }
-import ./steps { apply_list }
+import ./steps { apply_list, break_down, move_escort }
 
 with test_tabs
 
@@ -66,9 +66,7 @@ test "between a rescue and the end of the night, she's told that it gets everyon
   tab = open_tab("/")
   advice = css(".summary p")
   tab.click("Stagger the rests")
-  tab.type("Time", "60")
-  tab.click("Bus 8")
-  tab.click("Break it down")
+  break_down(tab, "Bus 8", 60)
   expect tab.texts(advice) == ["They stay where they are until you send a rescue."]
   tab.click("Send this rescue")
   expect tab.texts(advice) == ["The rescue gets everyone in on time."]
@@ -86,9 +84,7 @@ test "between a rescue and the end of the night, she's told that it gets everyon
 
 test "a rescue that leaves fans late isn't said to get everyone in" {
   tab = open_tab("/")
-  tab.type("Time", "200")
-  tab.click("Bus 3")
-  tab.click("Break it down")
+  break_down(tab, "Bus 3", 200)
   tab.click("Send this rescue")
   expect tab.texts(css(".summary p"))
     == ["When a stop has no bay free, a half-hour rest takes an hour."]
@@ -114,7 +110,7 @@ test "empty buses don't count in the headline or the arrivals" {
 test "staggering counts late fans, and not late buses" {
   tab = open_tab("/")
   tab.click("Set up")
-  tab.type("Escort", "{(24 + 6) * 60 + 55}")
+  move_escort(tab, "06:55")
   tab.type("Passenger list", "name,bus\n" + "Ana,7\n".repeat(40))
   tab.click("Apply")
   expect tab.is_visible("1 bus will miss the 06:55 escort") and tab.is_visible("0 of 40")
