@@ -1,7 +1,8 @@
 import test_tabs { BrowserTab, css, open_tab, wait }
 import ../rules/samples { short_list }
 import ./steps {
-  apply_list, move_escort, open_file, passenger_rows, paste_list, set_escort, short_list_rows,
+  apply_list, move_escort, open_file, passenger_rows, paste_list, sell_ticket, set_escort,
+  short_list_rows,
 }
 
 with test_tabs
@@ -227,20 +228,13 @@ test "a row may have blanks beyond the headings, and a list of one column keeps 
 
 fn missing(tab: BrowserTab) -> List<Text> { tab.texts(css(".missing :is(p, li)")) }
 
-fn add_rita(tab: BrowserTab, family: Str) {
-  tab.click("Passengers")
-  tab.click(css("button[aria-label^='Add a relative to {family}']"))
-  tab.type("Name", "Rita")
-  tab.click("Add")
-}
-
 test "the preview names the passengers that a list would drop, and she can still apply it" {
   set_time_limit(120s)
   one_bruno = "Nome;Família\nAna;Silva\nCaio;Silva\nBruno;"
   rows = "{one_bruno}\nBruno;"
   tab = open_tab("/")
   apply_list(tab, rows)
-  add_rita(tab, "Silva")
+  sell_ticket(tab, "Silva, Bus 1", "Rita")
   paste_list(tab, rows)
   expect missing(tab)
     == ["1 passenger is missing from this list, and would lose their seat:", "Rita, of Silva"]
@@ -280,7 +274,7 @@ test "nobody is missing from the made-up passengers, until a late ticket in any 
   (first, second) = (open_tab("/"), open_tab("/"))
   paste_list(first, short_list)
   expect not first.screen().contains("missing")
-  add_rita(second, "Araújo Martins")
+  sell_ticket(second, "Araújo Martins, Bus 4", "Rita")
   expect missing(first)[0].starts_with("445 passengers are missing")
 
   // Her list is in use until she applies another.

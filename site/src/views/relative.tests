@@ -6,21 +6,11 @@ import ../rules/rescue { Rescue, Transfer }
 import ../rules/samples { short_list }
 import ../rules/spreadsheet
 import ./steps {
-  apply_list, break_down, download_and_open, move_escort, passenger_rows, short_list_rows,
+  apply_list, break_down, download_and_open, move_escort, open_ticket_form, passenger_rows,
+  sell_ticket, short_list_rows, submit_ticket,
 }
 
 with test_tabs
-
-// `row` is the family's name and where it is now.
-fn open_form(tab: BrowserTab, row: Str) {
-  tab.click("Passengers")
-  tab.click("Add a relative to {row}")
-}
-
-fn add(tab: BrowserTab, name: Str) {
-  tab.type("Name", name)
-  tab.click("Add")
-}
 
 fn refusal(tab: BrowserTab) -> List<Text> { tab.texts(css("dialog [role=alert]")) }
 
@@ -30,9 +20,9 @@ test "a relative is counted everywhere, is one step for Undo, and outlasts a rel
   set_time_limit(120s)
   tab = open_tab("/")
   apply_list(tab, short_list)
-  open_form(tab, "Silva, Bus 3")
+  open_ticket_form(tab, "Silva, Bus 3")
   expect tab.is_focused("Name") and not tab.is_visible("Family name")
-  add(tab, " Rita ")
+  submit_ticket(tab, " Rita ")
   rows: List<Text> = short_list_rows[..4] + ["Silva | Ana, Caio, Rita | 3 | Bus 3 | As booked"]
   expect passenger_rows(tab) == rows and tab.is_visible("9 of 9")
   expect tab.is_visible("Rita has joined the Silva family.")
@@ -55,8 +45,7 @@ test "a lone fan is asked for a family name, which can't be blank or another fam
   set_time_limit(120s)
   tab = open_tab("/")
   apply_list(tab, short_list)
-  open_form(tab, "Bruno, Bus 5")
-  add(tab, "Rita")
+  sell_ticket(tab, "Bruno, Bus 5", "Rita")
   expect refusal(tab) == ["The family needs a name."] and tab.is_focused("Family name")
   tab.type("Family name", "SILVA")
   tab.click("Add")
@@ -85,17 +74,16 @@ test "a blank name and Cancel change nothing, and a name may repeat" {
   tab = open_tab("/")
   apply_list(tab, short_list)
   saved = tab.stored(:local, "rehearsal")
-  open_form(tab, "Silva, Bus 3")
-  add(tab, "   ")
+  sell_ticket(tab, "Silva, Bus 3", "   ")
   expect refusal(tab) == ["The relative needs a name."] and tab.value("Name") == "   "
   expect tab.is_visible("8 of 8")
   tab.type("Name", "Ana")
   tab.click("Cancel")
   expect tab.is_visible("8 of 8") and tab.stored(:local, "rehearsal") == saved
 
-  open_form(tab, "Silva, Bus 3")
+  open_ticket_form(tab, "Silva, Bus 3")
   expect tab.value("Name") == "" and refusal(tab).is_empty()
-  add(tab, "Ana")
+  submit_ticket(tab, "Ana")
   expect passenger_rows(tab)[4] == "Silva | Ana, Caio, Ana | 3 | Bus 3 | As booked"
 
   // The refusal left no step between the ticket and the list.
@@ -109,9 +97,9 @@ test "the form pauses the clock" {
   tab.click("Slow")
   tab.click("Play")
   wait(1.1s)
-  open_form(tab, "Silva, Bus 3")
+  open_ticket_form(tab, "Silva, Bus 3")
   wait(3s)
-  add(tab, "Rita")
+  submit_ticket(tab, "Rita")
   wait(3s)
   expect clock(tab) == "21:44" and tab.is_visible("9 of 9")
 }
@@ -132,8 +120,7 @@ test "a made-up family's relative keeps the clock and the later events, and make
   events = tab.texts(css(".entry"))
   tab.type("Time", "60")
   find(tab, "Machado Conceição")
-  open_form(tab, "Machado Conceição, Bus 6")
-  add(tab, "Rita")
+  sell_ticket(tab, "Machado Conceição, Bus 6", "Rita")
   expect clock(tab) == "22:40" and not tab.has_text(css("body"), "Undo puts")
   expect not tab.has_text(css("body"), "dropped")
 
@@ -164,8 +151,7 @@ test "a relative is rescued with the family, and is downloaded on the booked bus
   break_down(tab, "Bus 1", 60)
   tab.click("Send this rescue")
   expect tab.texts(css(".ride")) == ["Bus 8 takes 3 at km 71, by 23:12"]
-  open_form(tab, "Conceição, Bus 1")
-  add(tab, "Rita")
+  sell_ticket(tab, "Conceição, Bus 1", "Rita")
   expect tab.texts(css(".ride")) == ["Bus 8 takes 4 at km 71, by 23:12"]
   expect tab.is_visible("9 of 9")
 
@@ -185,8 +171,7 @@ test "a full bus is refused, and the made-up passengers stay made up" {
   tab.store(:local, "rehearsal", `{"setup":{"fans_per_bus":44}}`)
   family = club.bookings(44)[0].surname
   find(tab, family)
-  open_form(tab, "{family}, Bus 1")
-  add(tab, "Rita")
+  sell_ticket(tab, "{family}, Bus 1", "Rita")
   expect refusal(tab) == ["Bus 1 is full: all 44 of its seats are booked."]
   expect tab.value("Name") == "Rita" and tab.is_disabled("Undo")
   expect tab.stored(:local, "rehearsal") == `{"setup":{"fans_per_bus":44}}`
@@ -212,8 +197,7 @@ test "a ticket that would overfill a later rescue is refused" {
   tab.type("Time", "0")
   saved = tab.stored(:local, "rehearsal")
   for row in ["Silva, Bus 1", "Dias, Bus 8"] {
-    open_form(tab, row)
-    add(tab, "Rita")
+    sell_ticket(tab, row, "Rita")
     expect refusal(tab) == [
       "The rescue sent at 22:40 fills Bus 8, so one more passenger would leave somebody stranded.",
     ]
@@ -226,11 +210,10 @@ test "two tabs can each sell a ticket, and keep the other's events" {
   set_time_limit(120s)
   (first, second) = (open_tab("/"), open_tab("/"))
   apply_list(first, short_list)
-  open_form(first, "Silva, Bus 3")
+  open_ticket_form(first, "Silva, Bus 3")
   second.click("Hold it 15 min")
-  open_form(second, "Conceição, Bus 1")
-  add(second, "Rui")
-  add(first, "Rita")
+  sell_ticket(second, "Conceição, Bus 1", "Rui")
+  submit_ticket(first, "Rita")
   expect second.is_visible("10 of 10") and second.count(css(".entry")) == 1
 }
 
@@ -238,9 +221,9 @@ test "a form that was left open doesn't add to the family that another tab has p
   set_time_limit(120s)
   (first, second) = (open_tab("/"), open_tab("/"))
   apply_list(first, short_list)
-  open_form(first, each("Silva, Bus 3", "Conceição, Bus 1"))
+  open_ticket_form(first, each("Silva, Bus 3", "Conceição, Bus 1"))
   apply_list(second, "name,family\nBia,Dias")
-  add(first, "Rita")
+  submit_ticket(first, "Rita")
   expect refusal(first) == ["Another tab has changed this family. Cancel, and choose it again."]
   expect first.value("Name") == "Rita" and second.is_visible("1 of 1")
 }

@@ -1,6 +1,6 @@
 import test_tabs { BrowserTab, css, open_tab, wait }
 import ../rules/samples { short_list }
-import ./steps { apply_list, break_down, set_escort, set_first_bus }
+import ./steps { apply_list, break_down, sell_ticket, set_escort, set_first_bus }
 
 with test_tabs
 
@@ -239,12 +239,7 @@ test "every change to the rehearsal clears a choice, and moving the clock doesn'
     :rest => tab.click(css("[data-cell='1-2']"))
     :stagger => tab.click("Stagger the rests")
     :hours => set_first_bus(tab, "21:00")
-    :late_ticket => {
-      tab.click("Passengers")
-      tab.click(css("tbody tr:first-child td button"))
-      tab.type("Name", "Rita")
-      tab.click("Add")
-    }
+    :late_ticket => sell_ticket(tab, "Araújo Martins, Bus 4", "Rita")
     :undo => tab.click("Undo")
     :redo => tab.click("Redo")
     :undo_and_redo => for button in ["Undo", "Redo"] { tab.click(button) }

@@ -70,6 +70,23 @@ pub fn rescue_bus_1_of_the_short_list(tab: BrowserTab) {
   tab.click("Send this rescue")
 }
 
+// `row` is the family's name and where it is now, such as "Silva, Bus 3". The ticket may be
+// refused.
+pub fn sell_ticket(tab: BrowserTab, row: Str, name: Str) {
+  open_ticket_form(tab, row)
+  submit_ticket(tab, name)
+}
+
+pub fn open_ticket_form(tab: BrowserTab, row: Str) {
+  tab.click("Passengers")
+  tab.click("Add a relative to {row}")
+}
+
+pub fn submit_ticket(tab: BrowserTab, name: Str) {
+  tab.type("Name", name)
+  tab.click("Add")
+}
+
 pub fn passenger_rows(tab: BrowserTab) -> List<Text> {
   tab.click("Passengers")
   tab.texts(css("[aria-label='Details'] td:not(:has(button))"))
