@@ -1,5 +1,7 @@
 import test_tabs { css, open_tab, wait }
-import ./views/steps { break_down }
+import ./rules/rehearsal { Event, Rehearsal }
+import ./rules/stagger { Orders }
+import ./views/steps { break_down, save_night, save_text }
 
 with test_tabs
 
@@ -67,14 +69,14 @@ test "the keys wind the clock and pick a bus, except in a search field" {
 
 test "a saved rehearsal that can't be read gives way to a fresh one" {
   tab = open_tab("/")
-  tab.store(:local, "rehearsal", each("nonsense", `{"setup":{"fans_per_bus":99}}`))
+  save_text(tab, each("nonsense", `{"setup":{"fans_per_bus":99}}`))
   tab.reload()
   expect tab.is_visible("330 of 444")
 }
 
 test "she's told that her saved night couldn't be read, before a change replaces it" {
   tab = open_tab("/")
-  tab.store(:local, "rehearsal", `{"events":[{"minute":0,"chan`)
+  save_text(tab, `{"events":[{"minute":0,"chan`)
   tab.reload()
   expect tab.texts(css(".unreadable")) == [
     "Your saved rehearsal couldn't be opened, so this is a fresh one. Any change will replace it.",
@@ -97,7 +99,7 @@ test "whatever is saved, the page either shows it or says that it can't" {
   // It comes from another tab first, and is then read afresh.
   tab = open_tab("/")
   expect tab.count(css(".unreadable")) == 0
-  tab.store(:local, "rehearsal", `{"events":[` + events.join(",") + "]}")
+  save_text(tab, `{"events":[` + events.join(",") + "]}")
   for _ in 0..2 {
     expect (tab.count(css(".entry")), tab.count(css(".unreadable"))) is (2, 0) | (0, 1)
     tab.reload()
@@ -106,8 +108,8 @@ test "whatever is saved, the page either shows it or says that it can't" {
 
 test "a saved order to wait for 190 years doesn't hang the page" {
   tab = open_tab("/")
-  orders = `[{"bus":0,"leaves_in":100000000,"rests":[]}]`
-  tab.store(:local, "rehearsal", `{"events":[{"minute":0,"change":{"stagger":` + orders + `}}]}`)
+  orders = Orders { bus: 0, leaves_in: 100000000, rests: [] }
+  save_night(tab, Rehearsal { events: [Event { minute: 0, change: :stagger([orders]) }] })
   tab.reload()
   expect tab.is_visible("330 of 444") and tab.count(css(".entry")) == 0
 }
@@ -115,8 +117,7 @@ test "a saved order to wait for 190 years doesn't hang the page" {
 test "a full night refuses another change, and still opens" {
   set_time_limit(120s)
   tab = open_tab("/")
-  holds = List.filled(500, `{"minute":0,"change":{"hold":0}}`).join(",")
-  tab.store(:local, "rehearsal", `{"events":[` + holds + `]}`)
+  save_night(tab, Rehearsal { events: List.filled(500, Event { minute: 0, change: :hold(0) }) })
   tab.click("Hold it 15 min")
   expect tab.is_visible("A night can have at most 500 changes and 50 relief buses.")
   expect tab.is_disabled("Undo")

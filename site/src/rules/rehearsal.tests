@@ -147,6 +147,38 @@ test "a saved list is only read if the buses can carry it" {
   expect from_saved(saved_with_list(damaged)) is none
 }
 
+// The other tests encode their nights, so they wouldn't notice a change in how one is spelled.
+test "each kind of change is read from its saved text, and a field that's left out has its default" {
+  text = """
+    \{"setup":\{"escort":1940},"events":[
+      \{"minute":1,"change":\{"break_down":5}},
+      \{"minute":1,"change":\{"hold":11}},
+      \{"minute":1,"change":\{"add_rest":[1,2]}},
+      \{"minute":1,"change":\{"drop_rest":[1,2]}},
+      \{"minute":1,"change":\{"stagger":[\{"bus":0,"leaves_in":3,"rests":[4]}]}},
+      \{"minute":1,"change":\{"rescue":\{"relief":[8]}}},
+      \{"minute":1,"change":\{"rescue":\{"transfers":[\{"family":0,"bus":1}]}}}
+    ]}
+    """
+  changes: List<Change> = [
+    :break_down(5),
+    :hold(11),
+    :add_rest(1, 2),
+    :drop_rest(1, 2),
+    :stagger([Orders { bus: 0, leaves_in: 3, rests: [4] }]),
+    :rescue(Rescue { relief: [8] }),
+    :rescue(Rescue { transfers: [rescue.Transfer { family: 0, bus: 1 }] }),
+  ]
+  expect from_saved(text) == Rehearsal {
+    setup: Setup { escort: 1940 },
+    events: changes.map(change => Event { minute: 1, change }),
+  }
+
+  expect from_saved(`{"events":[]}`) == Rehearsal {}
+  expect from_saved(`{"setup":{"fans_per_bus":44}}`)
+    == Rehearsal { setup: Setup { fans_per_bus: 44 } }
+}
+
 test "a rehearsal that was saved before there were lists opens as it did" {
   text = `{"setup":{"start":1200,"escort":1900,"fans_per_bus":40},"events":[{"minute":5,"change":{"hold":0}}]}`
   expect from_saved(text) == Rehearsal {

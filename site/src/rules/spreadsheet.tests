@@ -1,4 +1,5 @@
-import ./rehearsal
+import json
+import ./rehearsal { Rehearsal }
 import ./samples { short_list }
 
 fn faults_of(text: Str) -> List<Fault> {
@@ -234,9 +235,14 @@ test "any list that's taken reads back the same from its download" (
 }
 
 test "a saved list with tabs and line breaks in it opens, and reads back the same from its download" {
-  booking = `{"surname":"da\nSilva\tDias","members":["Rita\tSilva\t3","Ana\rMaria"],"bus":2}`
-  booked = rehearsal.from_saved(`{"setup":{"own_list":[` + booking + "]}}")?.setup.own_list
-    else panic("it opens")
+  booking = Booking {
+    surname: "da\nSilva\tDias",
+    members: ["Rita\tSilva\t3", "Ana\rMaria"],
+    bus: 2,
+  }
+
+  saved = json.encode(Rehearsal { setup: club.Setup { own_list: [booking] } })
+  booked = rehearsal.from_saved(saved)?.setup.own_list else panic("it opens")
   expect booked
     == [Booking { surname: "da Silva\tDias", members: ["Rita Silva 3", "Ana Maria"], bus: 2 }]
   expect read(write(booked)) == booked

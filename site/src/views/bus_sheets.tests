@@ -1,7 +1,7 @@
 import test_tabs { BrowserTab, css, open_tab, wait }
 import ../rules/rehearsal
 import ../rules/samples { short_list }
-import ./steps { apply_list, break_down, rescue_bus_1_of_the_short_list, set_escort }
+import ./steps { apply_list, break_down, rescue_bus_1_of_the_short_list, saved_text, set_escort }
 
 with test_tabs
 
@@ -101,7 +101,7 @@ test "each made-up passenger has one box, on the sheet of the place where the ma
   tab.click("Print bus sheets")
   expect tab.count(css(".box")) == 444
 
-  saved = rehearsal.from_saved(tab.stored(:local, "rehearsal") else "") else panic("it was saved")
+  saved = rehearsal.from_saved(saved_text(tab) else "") else panic("it was saved")
   booked = club.bookings(37)
   families = rehearsal.play(club.line_up(booked), saved.events, 620).at(230).manifest.families
   var expected = Map<Text, List<Text>>()

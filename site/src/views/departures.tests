@@ -1,5 +1,8 @@
 import test_tabs { BoundingBox, css, open_tab }
-import ./steps { break_down }
+import ../rules/club { Setup }
+import ../rules/rehearsal { Change, Event, Rehearsal }
+import ../rules/rescue { Rescue, Transfer }
+import ./steps { break_down, save_night, time_of_day }
 
 with test_tabs
 
@@ -96,12 +99,11 @@ test "the table has a bus rest until it leaves just when the chart does" {
   set_time_limit(120s)
 
   // Bus 2 rests at Perdões from minute 182 to 212, and Bus 1 is there too. Either delay keeps it.
-  event = `{"minute":` + each("190", "211", "212") + `,"change":`
-  pickup = `{"rescue":{"transfers":[{"family":0,"bus":1}]}}`
-  changes: List<Text> = each([`{"hold":1}`], [`{"break_down":0}`, pickup])
-  events = changes.map(change => event + change + "}").join(",")
+  minute = each(190, 211, 212)
+  pickup = Change.rescue(Rescue { transfers: [Transfer { family: 0, bus: 1 }] })
+  changes: List<Change> = each([Change.hold(1)], [Change.break_down(0), pickup])
   tab = open_tab("/")
-  tab.store(:local, "rehearsal", `{"events":[` + events + "]}")
+  save_night(tab, Rehearsal { events: changes.map(change => Event { minute, change }) })
   tab.type("Time", "212")
   (saying, time) = tab.texts(css("[data-cell='2-3'] small"))[0].cut_last(' ')
   leaves = time else panic("the cell has no time")
@@ -131,8 +133,8 @@ test "on a desktop, the whole table shows, whatever is in it" {
   tab.resize(each(1280, 1263), 800)
 
   // The first escort puts a warning mark in every cell, and the last in none.
-  (escort, marks) = each((5, 96), (12, 0))
-  tab.store(:local, "rehearsal", `{"setup":{"escort":` + "{(24 + escort) * 60}" + "}}")
+  (escort, marks) = each(("05:00", 96), ("12:00", 0))
+  save_night(tab, Rehearsal { setup: Setup { escort: time_of_day(escort) } })
   expect tab.count(css(".departure svg")) == marks
   expect not tab.overflows_horizontally(css(".departures"))
 

@@ -1,8 +1,8 @@
 import test_tabs { BrowserTab, css, open_tab, wait }
 import ../rules/samples { short_list }
 import ./steps {
-  apply_list, move_escort, open_file, passenger_rows, paste_list, sell_ticket, set_escort,
-  short_list_rows,
+  apply_list, move_escort, open_file, passenger_rows, paste_list, saved_text, sell_ticket,
+  set_escort, short_list_rows,
 }
 
 with test_tabs
@@ -35,7 +35,7 @@ test "a faulty list changes nothing, and a sound one in its place can be undone"
   tab = open_tab("/")
   tab.click("Bus 6")
   tab.click("Hold it 15 min")
-  before = tab.stored(:local, "rehearsal")
+  before = saved_text(tab)
   paste_list(tab, faulty)
   expect faults(tab) == [
     "Row 3 has no name.",
@@ -43,7 +43,7 @@ test "a faulty list changes nothing, and a sound one in its place can be undone"
     "Row 5 has no such bus: “13”. A bus is 1 to 12, or blank.",
   ]
   expect tab.is_disabled("Apply") and tab.value("Passenger list") == faulty
-  expect tab.stored(:local, "rehearsal") == before and tab.has_text(css(".verdict"), "of 444")
+  expect saved_text(tab) == before and tab.has_text(css(".verdict"), "of 444")
 
   tab.type("Passenger list", short_list)
   tab.click("Apply")

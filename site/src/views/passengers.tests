@@ -1,11 +1,11 @@
-import json
 import test_tabs { BrowserTab, css, open_tab, role, wait }
 import ../rules/club
 import ../rules/rehearsal { Rehearsal }
 import ../rules/samples
 import ../rules/spreadsheet
 import ./steps {
-  break_down, download_and_open, passenger_rows, rescue_bus_1_of_the_short_list, short_list_rows,
+  break_down, download_and_open, passenger_rows, rescue_bus_1_of_the_short_list, save_night,
+  short_list_rows,
 }
 
 test "a family can be followed from its bus, to a stop, to another bus" with test_tabs {
@@ -33,7 +33,7 @@ test "a family can be followed from its bus, to a stop, to another bus" with tes
 test "lone fans are listed under their own names, even if they share one" with test_tabs {
   tab = open_tab("/")
   setup = club.Setup { own_list: spreadsheet.read(samples.short_list) }
-  tab.store(:local, "rehearsal", json.encode(Rehearsal { setup }))
+  save_night(tab, Rehearsal { setup })
   expect passenger_rows(tab) == short_list_rows
 }
 

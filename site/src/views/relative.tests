@@ -1,4 +1,3 @@
-import json
 import test_tabs { BrowserTab, css, open_tab, role, wait }
 import ../rules/club
 import ../rules/rehearsal { Event, Rehearsal }
@@ -7,7 +6,7 @@ import ../rules/samples { short_list }
 import ../rules/spreadsheet
 import ./steps {
   apply_list, break_down, download_and_open, move_escort, open_ticket_form, passenger_rows,
-  sell_ticket, short_list_rows, submit_ticket,
+  save_night, saved_text, sell_ticket, short_list_rows, submit_ticket,
 }
 
 with test_tabs
@@ -73,13 +72,13 @@ test "a blank name and Cancel change nothing, and a name may repeat" {
   set_time_limit(120s)
   tab = open_tab("/")
   apply_list(tab, short_list)
-  saved = tab.stored(:local, "rehearsal")
+  saved = saved_text(tab)
   sell_ticket(tab, "Silva, Bus 3", "   ")
   expect refusal(tab) == ["The relative needs a name."] and tab.value("Name") == "   "
   expect tab.is_visible("8 of 8")
   tab.type("Name", "Ana")
   tab.click("Cancel")
-  expect tab.is_visible("8 of 8") and tab.stored(:local, "rehearsal") == saved
+  expect tab.is_visible("8 of 8") and saved_text(tab) == saved
 
   open_ticket_form(tab, "Silva, Bus 3")
   expect tab.value("Name") == "" and refusal(tab).is_empty()
@@ -168,13 +167,14 @@ test "a relative is rescued with the family, and is downloaded on the booked bus
 test "a full bus is refused, and the made-up passengers stay made up" {
   set_time_limit(120s)
   tab = open_tab("/")
-  tab.store(:local, "rehearsal", `{"setup":{"fans_per_bus":44}}`)
+  save_night(tab, Rehearsal { setup: club.Setup { fans_per_bus: 44 } })
+  saved = saved_text(tab)
   family = club.bookings(44)[0].surname
   find(tab, family)
   sell_ticket(tab, "{family}, Bus 1", "Rita")
   expect refusal(tab) == ["Bus 1 is full: all 44 of its seats are booked."]
   expect tab.value("Name") == "Rita" and tab.is_disabled("Undo")
-  expect tab.stored(:local, "rehearsal") == `{"setup":{"fans_per_bus":44}}`
+  expect saved_text(tab) == saved
 }
 
 test "a ticket that would overfill a later rescue is refused" {
@@ -184,24 +184,24 @@ test "a ticket that would overfill a later rescue is refused" {
   // Bus 8 has just the two seats that the Silvas need.
   rows = "name,family,bus\nAna,Silva,1\nCaio,Silva,1\n" + "Bia,Dias,8\n".repeat(42)
   sent = Rescue { transfers: [Transfer { family: 0, bus: 7 }] }
-  tab.store(:local, "rehearsal", json.encode(Rehearsal {
+  save_night(tab, Rehearsal {
     setup: club.Setup { own_list: spreadsheet.read(rows) },
     events: [
       Event { minute: 60, change: :break_down(0) },
       Event { minute: 60, change: :rescue(sent) },
     ],
-  }))
+  })
 
   tab.type("Time", "60")
   expect tab.texts(css(".ride")) == ["Bus 8 takes 2 at km 71, by 23:12"]
   tab.type("Time", "0")
-  saved = tab.stored(:local, "rehearsal")
+  saved = saved_text(tab)
   for row in ["Silva, Bus 1", "Dias, Bus 8"] {
     sell_ticket(tab, row, "Rita")
     expect refusal(tab) == [
       "The rescue sent at 22:40 fills Bus 8, so one more passenger would leave somebody stranded.",
     ]
-    expect tab.value("Name") == "Rita" and tab.stored(:local, "rehearsal") == saved
+    expect tab.value("Name") == "Rita" and saved_text(tab) == saved
     tab.click("Cancel")
   }
 }

@@ -1,6 +1,10 @@
 import test_tabs { BrowserTab, css, open_tab, wait }
+import ../rules/club { Setup }
+import ../rules/rehearsal { Event, Rehearsal }
 import ../rules/samples { short_list }
-import ./steps { apply_list, break_down, sell_ticket, set_escort, set_first_bus }
+import ./steps {
+  apply_list, break_down, save_night, sell_ticket, set_escort, set_first_bus, time_of_day,
+}
 
 with test_tabs
 
@@ -310,16 +314,18 @@ test "nothing is hired if the spare seats get everyone in" {
 }
 
 // These are hired at the meeting point, so they're no help to anyone.
-fn idle_hires(minute: Int, count: Int) -> Text {
-  towns = List.filled(count, "8").join(",")
-  `{"minute":` + "{minute}" + `,"change":{"rescue":{"relief":[` + towns + "]}}}"
+fn idle_hires(minute: Int, count: Int) -> Event {
+  Event {
+    minute,
+    change: :rescue(Rescue { relief: List<route.Stop>.filled(count, route.meeting_point) }),
+  }
 }
 
 test "the night's last relief bus is hired to keep fans on time, but not one more" {
   set_time_limit(120s)
   (hired, is_at_limit) = each((49, false), (50, true))
   tab = open_tab("/")
-  tab.store(:local, "rehearsal", `{"events":[` + idle_hires(0, hired) + "]}")
+  save_night(tab, Rehearsal { events: [idle_hires(0, hired)] })
   break_bus_6_before_a_later_escort(tab)
   expect tab.is_disabled("Use only relief buses") == is_at_limit
   expect tab.is_visible("That would take the night over its 50 relief buses.") == is_at_limit
@@ -331,8 +337,11 @@ test "the night's last relief bus is hired to keep fans on time, but not one mor
 test "hires that a rescue would drop don't count against the limit" {
   set_time_limit(120s)
   tab = open_tab("/")
-  events = `{"minute":60,"change":{"break_down":5}},` + idle_hires(61, 50)
-  tab.store(:local, "rehearsal", `{"setup":{"escort":1940},"events":[` + events + "]}")
+  save_night(tab, Rehearsal {
+    setup: Setup { escort: time_of_day("08:20") },
+    events: [Event { minute: 60, change: :break_down(5) }, idle_hires(61, 50)],
+  })
+
   tab.type("Time", "60")
   tab.click("Use only relief buses")
 

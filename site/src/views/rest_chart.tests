@@ -1,4 +1,6 @@
 import test_tabs { css, open_tab }
+import ../rules/rehearsal { Event, Rehearsal }
+import ./steps { save_night }
 
 test "the chart has each rest at its stop, its hour and its row" with test_tabs {
   tab = open_tab("/")
@@ -44,9 +46,9 @@ test "the chart marks the whole hours, and the minute on the clock" with test_ta
 // Bus 12 is held, and then breaks down, which brings the end of the night forward.
 fn open_a_night_cut_short(hold_count: Size) -> test_tabs.BrowserTab {
   tab = open_tab("/")
-  holds = List.filled(hold_count, `{"minute":10,"change":{"hold":11}}`).join(",")
-  breakdown = `{"minute":300,"change":{"break_down":11}}`
-  tab.store(:local, "rehearsal", `{"events":[` + holds + "," + breakdown + "]}")
+  holds = List.filled(hold_count, Event { minute: 10, change: :hold(11) })
+  breakdown = Event { minute: 300, change: :break_down(11) }
+  save_night(tab, Rehearsal { events: holds + [breakdown] })
   tab.click("Rest stops")
   tab
 }

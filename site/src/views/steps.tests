@@ -1,5 +1,7 @@
 // The steps that the page tests share.
+import json
 import test_tabs { BrowserTab, css }
+import ../rules/rehearsal { Rehearsal }
 import ../rules/samples { short_list }
 
 // A time such as "08:20", as the sliders and the setup have it. The morning is the next day's.
@@ -30,6 +32,15 @@ fn apply_setup(tab: BrowserTab, fill_in: fn()) {
   fill_in()
   tab.click("Apply")
 }
+
+// The page hears this as another tab's change. It never writes the line break itself, so a test can
+// tell from `saved_text` whether it has saved since.
+pub fn save_night(tab: BrowserTab, night: Rehearsal) { save_text(tab, json.encode(night) + "\n") }
+
+// This is for text that no Rehearsal would be written as.
+pub fn save_text(tab: BrowserTab, text: Str) { tab.store(:local, "rehearsal", text) }
+
+pub fn saved_text(tab: BrowserTab) -> Text? { tab.stored(:local, "rehearsal") }
 
 pub fn paste_list(tab: BrowserTab, rows: Str) {
   tab.click("Set up")
