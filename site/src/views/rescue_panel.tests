@@ -3,10 +3,12 @@ import ../rules/club { Setup }
 import ../rules/rehearsal { Event, Rehearsal }
 import ../rules/samples { short_list }
 import ./steps {
-  apply_list, break_down, save_night, sell_ticket, set_escort, set_first_bus, time_of_day,
+  apply_list, break_bus_6_before_a_later_escort, break_down, save_night, set_escort, time_of_day,
 }
 
 with test_tabs
+
+// Who is sent for whom.
 
 test "the first bus's fans are shared among the buses behind that have time to stop" {
   tab = open_tab("/")
@@ -61,6 +63,38 @@ test "a town that sends two relief buses is named once" {
   ]
 }
 
+test "a proposal names each of the broken bus's families under one bus, and nobody else" {
+  tab = open_tab("/")
+  break_down(tab, "Bus 1", 0)
+  lists = tab.texts(css(".families"))
+  for booking in club.bookings(37) {
+    expect lists.count(list => list.contains(booking.name()))
+      == if booking.bus == 0 { 1 } else { 0 }
+    if booking.bus == 0 and booking.members.size > 1 {
+      expect lists.any(list => list.contains("{booking.name()} ({booking.members.size})"))
+    }
+  }
+}
+
+test "an empty bus needs no rescue, and can make one" {
+  tab = open_tab("/")
+  apply_list(tab, short_list)
+  break_down(tab, "Bus 12", 60)
+  expect not tab.screen().lower_ascii().contains("rescue") and tab.is_visible("8 of 8")
+
+  break_down(tab, "Bus 1", 60)
+  expect tab.is_visible("3 fans need seats")
+  expect tab.texts(css(".method")) == ["The buses behind have room for every family, whole."]
+  expect tab.texts(css(".ride")) == ["Bus 8 takes 3 at km 71, by 23:12"]
+  promised = tab.texts(css(".result"))
+  tab.click("Send this rescue")
+  last_in = tab.texts(css(".verdict dd"))[1]
+  expect promised == ["Everyone makes the escort. The last bus is in at {last_in}."]
+  expect tab.is_visible("8 of 8") and tab.is_visible("The rescue gets everyone in on time.")
+}
+
+// How the panel says that the night will end.
+
 test "a rescue ends as its proposal said" {
   set_time_limit(120s)
   tab = open_tab("/")
@@ -74,6 +108,39 @@ test "a rescue ends as its proposal said" {
   expect figures[0] == "444 of 444"
   expect promised == ["Everyone makes the escort. The last bus is in at {figures[1]}."]
 }
+
+test "a rescue that can't make the escort says so" {
+  tab = open_tab("/")
+  tab.click("Stagger the rests")
+  break_down(tab, "Bus 1", 540)
+  tab.click("Use only relief buses")
+  expect tab.texts(css(".method")) == ["1 relief bus can leave Extrema in 45 min."]
+
+  // From 06:40, that's 45 minutes to come, 64 for the 80 km, and 8 to load.
+  expect tab.is_visible("Bus 13 would miss the escort, with 36 fans. The last bus is in at 08:37.")
+}
+
+test "a rescue's forecast names only the late buses that have fans on them" {
+  tab = open_tab("/")
+  apply_list(tab, "name,bus\nAna,1\nBia,6")
+  break_down(tab, "Bus 1", 500)
+  tab.click("Use only relief buses")
+  expect tab.texts(css(".result"))
+    == ["Bus 6 would miss the escort, with 1 fan. The last bus is in at 08:06."]
+}
+
+test "a proposal takes no account of what she did later in the night" {
+  tab = open_tab("/")
+  break_down(tab, "Bus 1", 0)
+  promised = tab.texts(css(".result"))
+  tab.type("Time", "60")
+  tab.click("Bus 6")
+  for _ in 0..4 { tab.click("Hold it 15 min") }
+  tab.type("Time", "0")
+  expect promised.size == 1 and tab.texts(css(".result")) == promised
+}
+
+// Waiting, and sending.
 
 test "buses that go by while she waits are no longer offered" {
   tab = open_tab("/")
@@ -92,26 +159,6 @@ test "if a rescuer breaks down, its own fans and those it was going for all need
   expect tab.is_visible("40 fans need seats")
 }
 
-test "a rescue that can't make the escort says so" {
-  tab = open_tab("/")
-  tab.click("Stagger the rests")
-  break_down(tab, "Bus 1", 540)
-  tab.click("Use only relief buses")
-  expect tab.texts(css(".method")) == ["1 relief bus can leave Extrema in 45 min."]
-
-  // From 06:40, that's 45 minutes to come, 64 for the 80 km, and 8 to load.
-  expect tab.is_visible("Bus 13 would miss the escort, with 36 fans. The last bus is in at 08:37.")
-}
-
-test "a rescue that hires a relief bus doesn't make another bus late for nothing" {
-  tab = open_tab("/")
-  set_escort(tab, "07:30")
-  tab.click("Stagger the rests")
-  break_down(tab, "Bus 4", 20)
-  expect tab.has_text(css(".method"), "1 relief bus")
-  expect tab.has_text(css(".result"), "Everyone makes the escort.")
-}
-
 test "a double click sends one rescue" {
   tab = open_tab("/")
   break_down(tab, "Bus 1", 0)
@@ -120,43 +167,15 @@ test "a double click sends one rescue" {
   expect tab.count(css(".lane")) == 13 and tab.count(css(".entry")) == 2
 }
 
-test "a proposal names each of the broken bus's families under one bus, and nobody else" {
-  tab = open_tab("/")
-  break_down(tab, "Bus 1", 0)
-  lists = tab.texts(css(".families"))
-  for booking in club.bookings(37) {
-    expect lists.count(list => list.contains(booking.name()))
-      == if booking.bus == 0 { 1 } else { 0 }
-    if booking.bus == 0 and booking.members.size > 1 {
-      expect lists.any(list => list.contains("{booking.name()} ({booking.members.size})"))
-    }
-  }
-}
+// Hiring a bus to keep fans on time.
 
-test "a proposal takes no account of what she did later in the night" {
+test "a rescue that hires a relief bus doesn't make another bus late for nothing" {
   tab = open_tab("/")
-  break_down(tab, "Bus 1", 0)
-  promised = tab.texts(css(".result"))
-  tab.type("Time", "60")
-  tab.click("Bus 6")
-  for _ in 0..4 { tab.click("Hold it 15 min") }
-  tab.type("Time", "0")
-  expect promised.size == 1 and tab.texts(css(".result")) == promised
-}
-
-test "asking for only relief buses lasts for one rescue" {
-  tab = open_tab("/")
-  break_down(tab, "Bus 1", 0)
-  tab.click("Use only relief buses")
-  tab.click("Send this rescue")
-  break_down(tab, "Bus 2", 0)
-  expect not tab.is_checked("Use only relief buses")
-}
-
-// With the escort at 08:20, the buses behind Bus 6 have the seats, but Bus 12 hasn't the time.
-fn break_bus_6_before_a_later_escort(tab: BrowserTab) {
-  set_escort(tab, "08:20")
-  break_down(tab, "Bus 6", 60)
+  set_escort(tab, "07:30")
+  tab.click("Stagger the rests")
+  break_down(tab, "Bus 4", 20)
+  expect tab.has_text(css(".method"), "1 relief bus")
+  expect tab.has_text(css(".result"), "Everyone makes the escort.")
 }
 
 test "a relief bus is hired if spare seats would make fans miss the escort" {
@@ -183,88 +202,6 @@ test "she can still use the spare seats, and sees what that would cost" {
   tab.click("Send this rescue")
   expect tab.texts(css(".verdict dd"))[..2].join(", ") == "404 of 444, 08:38"
   expect tab.count(css(".lane")) == 12
-}
-
-test "the two choices exclude each other, and last for one rescue" {
-  choices: List<Text> = ["Use spare seats first", "Use only relief buses"]
-  last = each(0, 1)
-  tab = open_tab("/")
-  break_bus_6_before_a_later_escort(tab)
-  tab.click(choices[1 - last])
-  tab.click(choices[last])
-  expect choices.map(choice => tab.is_checked(choice)) == [last == 0, last == 1]
-  tab.click("Send this rescue")
-  tab.click("Undo")
-  expect choices.map(choice => tab.is_checked(choice)) == [false, false]
-}
-
-test "a choice doesn't outlast the breakdown that it was for" {
-  set_time_limit(120s)
-  tab = open_tab("/")
-  break_bus_6_before_a_later_escort(tab)
-  tab.click(each("Use spare seats first", "Use only relief buses"))
-  tab.click(each("Start over", "Undo"))
-  break_down(tab, "Bus 6", 60)
-  expect not tab.is_checked("Use spare seats first") and not tab.is_checked("Use only relief buses")
-  expect tab.texts(css(".ride strong")) == ["Bus 13 (relief)"]
-  expect tab.texts(css(".result")) == ["Everyone makes the escort. The last bus is in at 08:01."]
-}
-
-type Step =
-  | hold
-  | breakdown
-  | rest
-  | stagger
-  | hours
-  | late_ticket
-  | undo
-  | redo
-  | undo_and_redo
-  | other_tab
-  | look_around
-
-test "every change to the rehearsal clears a choice, and moving the clock doesn't" {
-  set_time_limit(120s)
-  tab = open_tab("/")
-  break_bus_6_before_a_later_escort(tab)
-
-  // This leaves one hold to undo and one to redo.
-  tab.click("Bus 1")
-  for button in ["Hold it 15 min", "Hold it 15 min", "Undo", "Use only relief buses"] {
-    tab.click(button)
-  }
-
-  expect tab.is_checked("Use only relief buses")
-
-  step = each(Step.all)
-  match step {
-    :hold => tab.click("Hold it 15 min")
-    :breakdown => break_down(tab, "Bus 1", 60)
-    :rest => tab.click(css("[data-cell='1-2']"))
-    :stagger => tab.click("Stagger the rests")
-    :hours => set_first_bus(tab, "21:00")
-    :late_ticket => sell_ticket(tab, "Araújo Martins, Bus 4", "Rita")
-    :undo => tab.click("Undo")
-    :redo => tab.click("Redo")
-    :undo_and_redo => for button in ["Undo", "Redo"] { tab.click(button) }
-    :other_tab => open_tab("/").click("Hold it 15 min")
-    :look_around => {
-      for minute in ["0", "65"] { tab.type("Time", minute) }
-      for button in ["Play", "Pause", "Bus 2", "Set up", "Apply"] { tab.click(button) }
-    }
-  }
-
-  expect tab.is_checked("Use only relief buses") == (step == :look_around)
-}
-
-test "a choice of spare seats gives way once the proposal hires nothing extra" {
-  tab = open_tab("/")
-  break_bus_6_before_a_later_escort(tab)
-  tab.click("Use spare seats first")
-  tab.type("Time", "120")
-  expect not tab.is_visible("Use spare seats first")
-  expect tab.texts(css(".ride strong")) == ["Bus 13 (relief)"]
-  expect tab.has_text(css(".method"), "No room was found behind")
 }
 
 test "a relief bus is hired if it saves some fans, though not all" {
@@ -313,6 +250,8 @@ test "nothing is hired if the spare seats get everyone in" {
   expect tab.count(css(".lane")) == 12
 }
 
+// The night's limit on relief buses.
+
 // These are hired at the meeting point, so they're no help to anyone.
 fn idle_hires(minute: Int, count: Int) -> Event {
   Event {
@@ -351,30 +290,4 @@ test "hires that a rescue would drop don't count against the limit" {
   tab.type("Time", "60")
   tab.click("Send this rescue")
   expect tab.is_visible("444 of 444") and tab.count(css(".lane")) == 13
-}
-
-test "an empty bus needs no rescue, and can make one" {
-  tab = open_tab("/")
-  apply_list(tab, short_list)
-  break_down(tab, "Bus 12", 60)
-  expect not tab.screen().lower_ascii().contains("rescue") and tab.is_visible("8 of 8")
-
-  break_down(tab, "Bus 1", 60)
-  expect tab.is_visible("3 fans need seats")
-  expect tab.texts(css(".method")) == ["The buses behind have room for every family, whole."]
-  expect tab.texts(css(".ride")) == ["Bus 8 takes 3 at km 71, by 23:12"]
-  promised = tab.texts(css(".result"))
-  tab.click("Send this rescue")
-  last_in = tab.texts(css(".verdict dd"))[1]
-  expect promised == ["Everyone makes the escort. The last bus is in at {last_in}."]
-  expect tab.is_visible("8 of 8") and tab.is_visible("The rescue gets everyone in on time.")
-}
-
-test "a rescue's forecast names only the late buses that have fans on them" {
-  tab = open_tab("/")
-  apply_list(tab, "name,bus\nAna,1\nBia,6")
-  break_down(tab, "Bus 1", 500)
-  tab.click("Use only relief buses")
-  expect tab.texts(css(".result"))
-    == ["Bus 6 would miss the escort, with 1 fan. The last bus is in at 08:06."]
 }

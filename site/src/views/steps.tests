@@ -74,6 +74,12 @@ pub fn break_down(tab: BrowserTab, bus: Str, minute: Int) {
   tab.click("Break it down")
 }
 
+// With the escort at 08:20, the buses behind Bus 6 have the seats, but Bus 12 hasn't the time.
+pub fn break_bus_6_before_a_later_escort(tab: BrowserTab) {
+  set_escort(tab, "08:20")
+  break_down(tab, "Bus 6", 60)
+}
+
 // Bus 8 is sent for the three of Conceição, at 22:40.
 pub fn rescue_bus_1_of_the_short_list(tab: BrowserTab) {
   apply_list(tab, short_list)
