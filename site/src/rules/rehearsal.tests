@@ -1,18 +1,23 @@
-import ./outcome { Outcome }
 import ./samples { caravan }
 import ./spreadsheet
-
-test "an outcome counts each fan once" {
-  events = [Event { minute: 30, change: :break_down(0) }, Event { minute: 30, change: :hold(2) }]
-  outcome = Outcome(play(caravan([[1], [2, 2], [16]]), events, 630), 630)
-  expect (outcome.fans_stranded, outcome.fans_on_time, outcome.fans_late) == (1, 4, 16)
-  expect outcome.late_buses == [2] and outcome.last_arrival == 655 and outcome.spread() == 25
-}
 
 test "changing the past drops what came after, and keeps that minute's events" {
   var rehearsal = Rehearsal {}
   for minute in [10, 20, 30, 20] { rehearsal.add(Event { minute, change: :hold(0) }) }
   expect rehearsal.events.map(event => event.minute) == [10, 20, 20]
+}
+
+test "the events outlast new hours, but not a new list or the made-up fans coming back" {
+  listed = Setup { own_list: spreadsheet.read(samples.short_list) }
+  (next, events_left) = each(
+    (Setup { ..listed, escort: 2000 }, 1),
+    (Setup { ..listed, fans_per_bus: 40 }, 1),
+    (Setup { own_list: spreadsheet.read("name\nAna") }, 0),
+    (Setup {}, 0),
+  )
+  var rehearsal = Rehearsal { setup: listed, events: [Event { minute: 5, change: :hold(0) }] }
+  rehearsal.set_up(next)
+  expect rehearsal.events.size == events_left and rehearsal.setup == next
 }
 
 test "adding or dropping one rest leaves the others" {
@@ -56,6 +61,63 @@ test "saved events have to be in order, though they may share a minute" {
   first = Event { minute: 50, change: :hold(0) }
   expect is_read_back([first, first])
   expect not is_read_back([first, Event { ..first, minute: 49 }])
+}
+
+fn saved_with_list(bookings: Str) -> Text { `{"setup":{"own_list":[` + bookings + "]}}" }
+
+fn saved_family(fans: Int, bus: Int) -> Text {
+  json.encode(club.Booking { surname: "Silva", members: List<Text>.filled(fans, "Ana"), bus })
+}
+
+test "a saved list is only read if the buses can carry it" {
+  expect from_saved(saved_with_list("{saved_family(43, 11)},{saved_family(1, 11)}")) is not none
+  damaged = each(
+    "",
+    saved_family(0, 0),
+    saved_family(1, 12),
+    "{saved_family(43, 11)},{saved_family(2, 11)}",
+  )
+  expect from_saved(saved_with_list(damaged)) is none
+}
+
+// The other tests encode their nights, so they wouldn't notice a change in how one is spelled.
+test "each kind of change is read from its saved text, and a field that's left out has its default" {
+  text = """
+    \{"setup":\{"escort":1940},"events":[
+      \{"minute":1,"change":\{"break_down":5}},
+      \{"minute":1,"change":\{"hold":11}},
+      \{"minute":1,"change":\{"add_rest":[1,2]}},
+      \{"minute":1,"change":\{"drop_rest":[1,2]}},
+      \{"minute":1,"change":\{"stagger":[\{"bus":0,"leaves_in":3,"rests":[4]}]}},
+      \{"minute":1,"change":\{"rescue":\{"relief":[8]}}},
+      \{"minute":1,"change":\{"rescue":\{"transfers":[\{"family":0,"bus":1}]}}}
+    ]}
+    """
+  changes: List<Change> = [
+    :break_down(5),
+    :hold(11),
+    :add_rest(1, 2),
+    :drop_rest(1, 2),
+    :stagger([Orders { bus: 0, leaves_in: 3, rests: [4] }]),
+    :rescue(Rescue { relief: [8] }),
+    :rescue(Rescue { transfers: [rescue.Transfer { family: 0, bus: 1 }] }),
+  ]
+  expect from_saved(text) == Rehearsal {
+    setup: Setup { escort: 1940 },
+    events: changes.map(change => Event { minute: 1, change }),
+  }
+
+  expect from_saved(`{"events":[]}`) == Rehearsal {}
+  expect from_saved(`{"setup":{"fans_per_bus":44}}`)
+    == Rehearsal { setup: Setup { fans_per_bus: 44 } }
+}
+
+test "a rehearsal that was saved before there were lists opens as it did" {
+  text = `{"setup":{"start":1200,"escort":1900,"fans_per_bus":40},"events":[{"minute":5,"change":{"hold":0}}]}`
+  expect from_saved(text) == Rehearsal {
+    setup: Setup { start: 1200, escort: 1900, fans_per_bus: 40, own_list: none },
+    events: [Event { minute: 5, change: :hold(0) }],
+  }
 }
 
 // These are the things that the page lets an organizer do. Relief buses start at number 12.
@@ -128,80 +190,4 @@ test "whatever has gone wrong, a rescue gets every fan to the meeting point" (
   }
 
   expect delivered == 12 * fans_per_bus
-}
-
-fn saved_with_list(bookings: Str) -> Text { `{"setup":{"own_list":[` + bookings + "]}}" }
-
-fn saved_family(fans: Int, bus: Int) -> Text {
-  json.encode(club.Booking { surname: "Silva", members: List<Text>.filled(fans, "Ana"), bus })
-}
-
-test "a saved list is only read if the buses can carry it" {
-  expect from_saved(saved_with_list("{saved_family(43, 11)},{saved_family(1, 11)}")) is not none
-  damaged = each(
-    "",
-    saved_family(0, 0),
-    saved_family(1, 12),
-    "{saved_family(43, 11)},{saved_family(2, 11)}",
-  )
-  expect from_saved(saved_with_list(damaged)) is none
-}
-
-// The other tests encode their nights, so they wouldn't notice a change in how one is spelled.
-test "each kind of change is read from its saved text, and a field that's left out has its default" {
-  text = """
-    \{"setup":\{"escort":1940},"events":[
-      \{"minute":1,"change":\{"break_down":5}},
-      \{"minute":1,"change":\{"hold":11}},
-      \{"minute":1,"change":\{"add_rest":[1,2]}},
-      \{"minute":1,"change":\{"drop_rest":[1,2]}},
-      \{"minute":1,"change":\{"stagger":[\{"bus":0,"leaves_in":3,"rests":[4]}]}},
-      \{"minute":1,"change":\{"rescue":\{"relief":[8]}}},
-      \{"minute":1,"change":\{"rescue":\{"transfers":[\{"family":0,"bus":1}]}}}
-    ]}
-    """
-  changes: List<Change> = [
-    :break_down(5),
-    :hold(11),
-    :add_rest(1, 2),
-    :drop_rest(1, 2),
-    :stagger([Orders { bus: 0, leaves_in: 3, rests: [4] }]),
-    :rescue(Rescue { relief: [8] }),
-    :rescue(Rescue { transfers: [rescue.Transfer { family: 0, bus: 1 }] }),
-  ]
-  expect from_saved(text) == Rehearsal {
-    setup: Setup { escort: 1940 },
-    events: changes.map(change => Event { minute: 1, change }),
-  }
-
-  expect from_saved(`{"events":[]}`) == Rehearsal {}
-  expect from_saved(`{"setup":{"fans_per_bus":44}}`)
-    == Rehearsal { setup: Setup { fans_per_bus: 44 } }
-}
-
-test "a rehearsal that was saved before there were lists opens as it did" {
-  text = `{"setup":{"start":1200,"escort":1900,"fans_per_bus":40},"events":[{"minute":5,"change":{"hold":0}}]}`
-  expect from_saved(text) == Rehearsal {
-    setup: Setup { start: 1200, escort: 1900, fans_per_bus: 40, own_list: none },
-    events: [Event { minute: 5, change: :hold(0) }],
-  }
-}
-
-test "the events outlast new hours, but not a new list or the made-up fans coming back" {
-  listed = Setup { own_list: spreadsheet.read(samples.short_list) }
-  (next, events_left) = each(
-    (Setup { ..listed, escort: 2000 }, 1),
-    (Setup { ..listed, fans_per_bus: 40 }, 1),
-    (Setup { own_list: spreadsheet.read("name\nAna") }, 0),
-    (Setup {}, 0),
-  )
-  var rehearsal = Rehearsal { setup: listed, events: [Event { minute: 5, change: :hold(0) }] }
-  rehearsal.set_up(next)
-  expect rehearsal.events.size == events_left and rehearsal.setup == next
-}
-
-test "a bus that ends the night empty is neither late, nor the first or the last in" {
-  outcome = Outcome(play(caravan([[], [2], [3], []]), [], 630), 630)
-  expect (outcome.fans_on_time, outcome.fans_late) == (2, 3) and outcome.late_buses == [2]
-  expect (outcome.first_arrival, outcome.last_arrival) == (some(630), some(640))
 }

@@ -67,7 +67,8 @@ test "a family may fill a bus, but no more" {
   expect faults_of(rows_of([("A", 45, :blank)])) == [:no_room("A", 45)]
 }
 
-// The ticket's rule, a seat at a time. This is none if the list is refused.
+// The README's seating rule, worked slowly: a family rides any bus that it names, and the others go
+// largest first, each to the bus with the most free seats. This is none if the list is refused.
 fn model(rows: [Row]) -> List<Booking>? {
   var families = List<List<Row>>()
   for at, row in rows {
@@ -110,7 +111,7 @@ type Surname = Int where 0 <= it < 26
 type Heads = Int where 0 <= it <= 30
 data Run { surname: Surname, is_capital: Bool, heads: Heads, bus: ClubBus? }
 
-test "the seating agrees with the ticket's rule, worked slowly" (runs: [Run; 20], named: u8) {
+test "the seating agrees with a slow model of its rule" (runs: [Run; 20], named: u8) {
   var rows = List<Row>()
   for at, run in runs {
     letter = "abcdefghijklmnopqrstuvwxyz"[run.surname..run.surname + 1]

@@ -53,6 +53,8 @@ test "a faulty list changes nothing, and a sound one in its place can be undone"
   expect tab.texts(css(".entry")) == ["21:40 Bus 6 held 15 min"]
 }
 
+// Headings, and rows that are misread.
+
 test "headings without their accents keep a family together, on its bus" {
   tab = open_tab("/")
   paste_list(tab, "Nome;FAMILIA;Onibus\nAna;Silva;3\nCaio;Silva;\nBia;Silva;")
@@ -60,6 +62,68 @@ test "headings without their accents keep a family together, on its bus" {
     == ["3 passengers in 1 family. Applying the list starts the night over."]
   expect loads(tab) == "0 0 3 0 0 0 0 0 0 0 0 0"
 }
+
+test "a comma in the name's heading doesn't hide the other columns" {
+  tab = open_tab("/")
+  paste_list(tab, "Nome, apelido;Família;Ônibus\nAna, Aninha;Silva;3\nCaio, Cacá;Silva;3")
+  expect faults(tab) == ["The first row has no column called name or nome."]
+}
+
+test "ditto marks are refused at the row where they start" {
+  set_time_limit(120s)
+  dittos =
+    "Nome\tTelefone\tFamília\nAna\t9999\tSilva\nCaio\t\"\tSilva\nBia\t\"\tSilva\nDavi\t8888\tLima"
+  tab = open_tab("/")
+  paste_list(tab, each(dittos, "Nome\tFamília\nAna\tSilva\nCaio\t\"\nBia\t\"\nDavi\tLima"))
+  expect faults(tab) == [
+    "Row 3 has a cell that runs over several lines. Look for a stray quote, such as a ditto mark.",
+  ]
+  expect tab.is_disabled("Apply")
+  tab.type("Passenger list", dittos.replace("\"", "9999"))
+  expect tab.has_text(css(".total"), "4 passengers in 2 families.") and not tab.is_disabled("Apply")
+}
+
+test "an address may have two lines" {
+  tab = open_tab("/")
+  paste_list(tab, "Nome;Endereço;Família\nAna;\"Rua A, 10\nBelo Horizonte\";Silva\nCaio;;Silva")
+  expect tab.has_text(css(".total"), "2 passengers in 1 family.")
+}
+
+test "a row with more cells than headings is refused, until its address is in quotes" {
+  tab = open_tab("/")
+  paste_list(tab, "Nome,Endereço,Família\nAna,Rua A, 10,Silva\nCaio,Rua B, 10,Dias")
+  advice =
+    "has more cells than there are headings. A cell with a comma or a semicolon may need quotes."
+  expect faults(tab) == ["Row 2 {advice}", "Row 3 {advice}"] and tab.is_disabled("Apply")
+  tab.type(
+    "Passenger list",
+    "Nome,Endereço,Família\nAna,\"Rua A, 10\",Silva\nCaio,\"Rua B, 10\",Dias",
+  )
+  expect tab.has_text(css(".total"), "2 passengers in 2 families.")
+}
+
+test "a row with tabs is refused under a list with semicolons" {
+  tab = open_tab("/")
+  paste_list(tab, "Nome;Família;Ônibus\nAna;Silva;3\nCaio;Silva;3\nRita\tSilva\t3")
+  expect faults(tab)
+    == ["Row 4 has a tab inside its name. Separate its cells as the first row does."]
+  expect tab.is_disabled("Apply")
+}
+
+test "a row may have blanks beyond the headings, and a list of one column keeps its punctuation" {
+  set_time_limit(120s)
+  tab = open_tab("/")
+  paste_list(tab, "Nome;Família\nAna;Silva;;\nBruno")
+  expect tab.has_text(css(".total"), "2 passengers in 2 families.")
+  tab.type("Passenger list", "Nome\nSilva, Ana\nCaio; o primo")
+  tab.click("Apply")
+  expect passenger_rows(tab) == [
+    "Caio; o primo | Caio; o primo | 1 | Bus 2 | As booked",
+    "Silva, Ana | Silva, Ana | 1 | Bus 1 | As booked",
+  ]
+}
+
+// Files.
 
 fn families_of_five(count: Int) -> Text {
   "name,family\n" + List.filled_by(count * 5, fan => "Fan {fan},F{fan / 5 + 1}\n").join("")
@@ -116,6 +180,8 @@ test "a file that isn't UTF-8 is refused, and leaves what she had pasted" {
   expect faults(tab).is_empty() and loads(tab) == "1 0 0 0 0 0 0 0 0 0 0 0"
 }
 
+// Changing from one list to another.
+
 test "the list that's in use starts the night over if it's loaded again" {
   tab = open_tab("/")
   apply_list(tab, short_list)
@@ -158,73 +224,7 @@ test "a form that was left open keeps the list that another tab has loaded, and 
   expect second.is_visible("8 of 8") and second.count(css(".entry")) == 1
 }
 
-test "the loads and Apply show without scrolling, on a small laptop" {
-  tab = open_tab("/")
-  tab.resize(1280, 720)
-  paste_list(tab, short_list)
-  button = tab.bounding_box("Apply")
-  expect button.y + button.height < 720.0
-}
-
-test "ditto marks are refused at the row where they start" {
-  set_time_limit(120s)
-  dittos =
-    "Nome\tTelefone\tFamília\nAna\t9999\tSilva\nCaio\t\"\tSilva\nBia\t\"\tSilva\nDavi\t8888\tLima"
-  tab = open_tab("/")
-  paste_list(tab, each(dittos, "Nome\tFamília\nAna\tSilva\nCaio\t\"\nBia\t\"\nDavi\tLima"))
-  expect faults(tab) == [
-    "Row 3 has a cell that runs over several lines. Look for a stray quote, such as a ditto mark.",
-  ]
-  expect tab.is_disabled("Apply")
-  tab.type("Passenger list", dittos.replace("\"", "9999"))
-  expect tab.has_text(css(".total"), "4 passengers in 2 families.") and not tab.is_disabled("Apply")
-}
-
-test "an address may have two lines" {
-  tab = open_tab("/")
-  paste_list(tab, "Nome;Endereço;Família\nAna;\"Rua A, 10\nBelo Horizonte\";Silva\nCaio;;Silva")
-  expect tab.has_text(css(".total"), "2 passengers in 1 family.")
-}
-
-test "a comma in the name's heading doesn't hide the other columns" {
-  tab = open_tab("/")
-  paste_list(tab, "Nome, apelido;Família;Ônibus\nAna, Aninha;Silva;3\nCaio, Cacá;Silva;3")
-  expect faults(tab) == ["The first row has no column called name or nome."]
-}
-
-test "a row with more cells than headings is refused, until its address is in quotes" {
-  tab = open_tab("/")
-  paste_list(tab, "Nome,Endereço,Família\nAna,Rua A, 10,Silva\nCaio,Rua B, 10,Dias")
-  advice =
-    "has more cells than there are headings. A cell with a comma or a semicolon may need quotes."
-  expect faults(tab) == ["Row 2 {advice}", "Row 3 {advice}"] and tab.is_disabled("Apply")
-  tab.type(
-    "Passenger list",
-    "Nome,Endereço,Família\nAna,\"Rua A, 10\",Silva\nCaio,\"Rua B, 10\",Dias",
-  )
-  expect tab.has_text(css(".total"), "2 passengers in 2 families.")
-}
-
-test "a row with tabs is refused under a list with semicolons" {
-  tab = open_tab("/")
-  paste_list(tab, "Nome;Família;Ônibus\nAna;Silva;3\nCaio;Silva;3\nRita\tSilva\t3")
-  expect faults(tab)
-    == ["Row 4 has a tab inside its name. Separate its cells as the first row does."]
-  expect tab.is_disabled("Apply")
-}
-
-test "a row may have blanks beyond the headings, and a list of one column keeps its punctuation" {
-  set_time_limit(120s)
-  tab = open_tab("/")
-  paste_list(tab, "Nome;Família\nAna;Silva;;\nBruno")
-  expect tab.has_text(css(".total"), "2 passengers in 2 families.")
-  tab.type("Passenger list", "Nome\nSilva, Ana\nCaio; o primo")
-  tab.click("Apply")
-  expect passenger_rows(tab) == [
-    "Caio; o primo | Caio; o primo | 1 | Bus 2 | As booked",
-    "Silva, Ana | Silva, Ana | 1 | Bus 1 | As booked",
-  ]
-}
+// The passengers that a new list lacks.
 
 fn missing(tab: BrowserTab) -> List<Text> { tab.texts(css(".missing :is(p, li)")) }
 
@@ -283,6 +283,16 @@ test "nobody is missing from the made-up passengers, until a late ticket in any 
   expect missing(first)[0].starts_with("445 passengers are missing")
   first.type("Passenger list", "name,bus\nAna,13")
   expect not first.screen().contains("missing")
+}
+
+// The form's layout.
+
+test "the loads and Apply show without scrolling, on a small laptop" {
+  tab = open_tab("/")
+  tab.resize(1280, 720)
+  paste_list(tab, short_list)
+  button = tab.bounding_box("Apply")
+  expect button.y + button.height < 720.0
 }
 
 test "Apply shows without scrolling under ten missing passengers, on a small laptop" {
