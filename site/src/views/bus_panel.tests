@@ -19,6 +19,36 @@ test "the panel follows the chosen bus through its first rest" {
     and tab.is_visible("Driven since a rest: 0 min of 4 h 00")
 }
 
+test "the panel follows a relief bus from its town to its pickup" {
+  tab = open_tab("/")
+  steps.break_down(tab, "Bus 12", 48)
+  expect tab.texts(css("[aria-label='Selected bus'] h2 small")) == ["68 km/h"]
+  tab.click("Send this rescue")
+  tab.click("Bus 13")
+  expect tab.texts(css("[aria-label='Selected bus'] h2"))[0].starts_with("Bus 13")
+  expect tab.texts(css("[aria-label='Selected bus'] h2 small")) == ["relief, 76 km/h"]
+  for (minute, clock, whereabouts) in [
+    (92, "23:12", "Waiting to leave Belo Horizonte"),
+    (93, "23:13", "Leaving Belo Horizonte"),
+    (100, "23:20", "At km 9, heading for Itaguara"),
+    (107, "23:27", "Picking up stranded fans"),
+    (114, "23:34", "Picking up stranded fans"),
+  ] {
+    tab.type("Time", "{minute}")
+    expect tab.texts(css(".clock, .whereabouts")) == [clock, whereabouts]
+  }
+
+  tab.type("Time", "115")
+  expect tab.is_visible("35 aboard, 9 spare")
+}
+
+test "a bus that has no bay says how long its rest has to go" {
+  tab = open_tab("/")
+  tab.click("Bus 4")
+  tab.type("Time", "200")
+  expect tab.texts(css(".clock, .whereabouts")) == ["01:00", "No bay at Perdões, 48 min to go"]
+}
+
 test "each family has as many seats under its name as it has people" {
   tab = open_tab("/")
   tab.click("Bus 2")

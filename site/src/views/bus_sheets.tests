@@ -44,6 +44,23 @@ test "each bus has a sheet, with its stops and a box for everybody aboard" {
     == ["Arrives at Mairiporã at 08:06, after the escort has left."]
 }
 
+test "a bus that has arrived has no stops on its sheet" {
+  tab = open_tab("/")
+  tab.type("Time", "540")
+  tab.click("Print bus sheets")
+  expect tab.is_visible("Bus sheets at 06:40")
+  expect on_sheet(tab, "Bus 3", "td, .ending") == ["Arrived at Mairiporã at 06:35."]
+}
+
+test "a lone fan's box has their family's name too, unless their own ends with it" {
+  tab = open_tab("/")
+  apply_list(tab, "Nome;Família\nMaria Silva Santos;Silva\nAna Lima;Lima\nRui;Dias\nZé;")
+  tab.click("Print bus sheets")
+  for bus, name in ["Maria Silva Santos Silva", "Ana Lima", "Rui Dias", "Zé"] {
+    expect on_sheet(tab, words.bus(bus), "li:has(.box)") == [name]
+  }
+}
+
 test "stranded fans have their boxes on the broken bus's sheet until they're picked up" {
   tab = open_tab("/")
   rescue_bus_1_of_the_short_list(tab)

@@ -123,6 +123,15 @@ test "a row may have blanks beyond the headings, and a list of one column keeps 
   ]
 }
 
+test "a repeated heading and a footer each get a seat, unless they have another fault" {
+  tab = open_tab("/")
+  paste_list(tab, "Nome;Família\nAna;Silva\nNome;Família\nTotal: 1;")
+  expect tab.has_text(css(".total"), "3 passengers in 3 families.")
+    and tab.is_visible("3 passengers")
+  tab.type("Passenger list", "Nome;Família;Ônibus\nAna;Silva;3\nNome;Família;Ônibus")
+  expect faults(tab) == ["Row 3 has no such bus: “Ônibus”. A bus is 1 to 12, or blank."]
+}
+
 // Files.
 
 fn families_of_five(count: Int) -> Text {

@@ -76,6 +76,22 @@ test "a proposal names each of the broken bus's families under one bus, and nobo
   }
 }
 
+test "one stranded fan is spoken of in the singular, and only the sheet gives a head count" {
+  tab = open_tab("/")
+  apply_list(tab, short_list)
+  break_down(tab, "Bus 2", 60)
+  expect tab.texts(css(".summary h2")) == ["1 fan is stranded"]
+  expect tab.texts(css("[aria-label='Rescue'] :is(h2, .ride, .families)"))
+    == ["1 fan needs a seat", "Bus 8 takes 1 at km 69, by 23:11", "Bruno"]
+
+  tab.click("Send this rescue")
+  expect tab.texts(css("[aria-label='Rescue'] h2")) == ["Help is on the way"]
+  expect tab.texts(css(".entry")).last() == "22:40 Rescue sent for 1 family"
+  tab.click("Print bus sheets")
+  expect tab.texts(css("[aria-label='Sheet for Bus 8'] .call"))
+    == ["Pick up 1 at km 69, by 23:11: Bruno (1)"]
+}
+
 test "an empty bus needs no rescue, and can make one" {
   tab = open_tab("/")
   apply_list(tab, short_list)

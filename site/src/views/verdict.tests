@@ -1,6 +1,6 @@
 import test_tabs { css, open_tab }
 import ../rules/samples { short_list }
-import ./steps { apply_list, break_down, move_escort }
+import ./steps { apply_list, break_down, move_escort, set_escort }
 
 with test_tabs
 
@@ -31,6 +31,17 @@ test "staggering brings the caravan in together, and every driver still rests tw
 
   tab.type("Time", "620")
   expect tab.is_visible("Chegamos! Everyone made the 08:00 escort")
+}
+
+test "if the buses are late with no overflow, she's told to change the hours" {
+  tab = open_tab("/")
+  set_escort(tab, "06:00")
+  tab.click("Stagger the rests")
+  expect tab.texts(css(".summary > *")) == [
+    "12 buses will miss the 06:00 escort",
+    "Drivers' rests can't be cut. Try an earlier start or a later escort.",
+  ]
+  expect tab.texts(css(".verdict dd"))[3] == "0"
 }
 
 test "staggering twice is one step, which can be undone and redone" {
