@@ -1,8 +1,7 @@
-// The club's twelve buses and the fans who have booked them. Until she loads the club's own list,
-// the people are made up, and are the same each time for the same number of tickets.
+// The club's twelve buses, their hours, and the fans who have booked them.
 import json { Json }
-import random
 import ./bus { Bus }
+import ./made_up
 import ./manifest { seats }
 import ./route { Speed }
 import ./trip { Trip }
@@ -12,21 +11,6 @@ pub type ClubBus = Int where 0 <= it < bus_count
 
 const minutes_between_buses = 3
 const speeds: List<Speed> = [71, 73, 72, 73, 72, 69, 70, 68, 71, 69, 70, 68]
-
-// How far each bus's bookings are from the average. Each has its opposite, so they add up to
-// nothing.
-const load_differences = [-1, 2, 0, -3, 1, 3, -2, 0, 2, -1, 1, -2]
-const family_sizes = [1, 1, 1, 2, 2, 2, 3, 3, 4, 4, 5, 6]
-
-const first_names = """
-  Ana Beatriz Bruno Caio Camila Carlos Cida Clara Davi Diego Edson Elisa Fábio Flávia Gabriel Gilberto
-  Helena Igor Iara João Jorge Júlia Larissa Leandro Lúcia Luiz Marcos Marta Mateus Nair Otávio Paula
-  Pedro Rafael Raquel Renata Sérgio Sônia Tiago Vitória Wagner Yasmin Zeca
-  """
-const surnames = """
-  Almeida Araújo Barbosa Cardoso Carvalho Conceição Costa Dias Ferreira Gomes Lima Machado Martins
-  Mendes Moreira Nascimento Nunes Pereira Ribeiro Rocha Santos Silva Souza Teixeira
-  """
 
 pub const fewest_per_bus = 20
 pub type FansPerBus = Int where fewest_per_bus <= it <= seats
@@ -53,7 +37,7 @@ pub Setup is Json
 // Everywhere else, a time is the number of minutes since the first bus left.
 pub fn Setup.escort_minute(self) -> Size { @escort - @start }
 
-pub fn Setup.bookings(self) -> List<Booking> { @own_list else bookings(@fans_per_bus) }
+pub fn Setup.bookings(self) -> List<Booking> { @own_list else made_up.families(@fans_per_bus) }
 
 pub fn Setup.has_same_crowd(self, other: Setup) -> Bool {
   @own_list == other.own_list and (@own_list is not none or @fans_per_bus == other.fans_per_bus)
@@ -97,29 +81,6 @@ pub fn booked_on(booked: [Booking], bus: Int) -> Int {
   booked.sum(booking => if booking.bus == bus { booking.members.size } else { 0 })
 }
 
-pub fn bookings(fans_per_bus: FansPerBus) -> List<Booking> {
-  var rng = random.new(381), all = List<Booking>(), names = double_surnames()
-  rng.shuffle(edit names)
-  given: List<Text> = first_names.words().list().map(name => "{name}")
-  leeway = seats - fans_per_bus
-  for bus in 0..bus_count {
-    var tickets = fans_per_bus + load_differences[bus].clamp(-leeway, leeway)
-    while tickets > 0 {
-      size = min(tickets, family_sizes[rng.below(family_sizes.size)])
-      all.push(Booking { surname: names[all.size], members: rng.sample(given, size), bus })
-      tickets -= size
-    }
-  }
-
-  all
-}
-
-// There are more of these than seats in the caravan, so no two families share one.
-fn double_surnames() -> List<Text> {
-  names = surnames.words().list()
-  names.flat_map(first => names.filter(last => last != first).map(last => "{first} {last}"))
-}
-
 // The caravan before it leaves, with no rests planned.
 pub fn line_up(booked: [Booking]) -> Trip {
   claim result.buses.size == bus_count and result.manifest.families.size == booked.size
@@ -133,13 +94,6 @@ pub fn line_up(booked: [Booking]) -> Trip {
   }
 
   trip
-}
-
-test "every ticket is on a bus, under a name of its own" {
-  fans_per_bus = each(20..=seats)
-  booked = bookings(fans_per_bus)
-  expect line_up(booked).manifest.fans() == bus_count * fans_per_bus
-  expect Set.of(booked.map(booking => booking.name())).size == booked.size
 }
 
 test "a lone fan's surname is given once, if there is one" {

@@ -1,4 +1,5 @@
 import json
+import ./made_up
 import ./rehearsal { Change, Event }
 import ./rescue { Rescue, Transfer }
 import ./samples { short_list }
@@ -114,7 +115,7 @@ data Mishap { gap: Gap, bus: club.ClubBus, is_rescued: Bool }
 // The made-up fans, with each breakdown answered by the page's own proposal, or left for later.
 fn rehearsed(fans_per_bus: club.FansPerBus, mishaps: [Mishap]) -> Rehearsal {
   var plan = Rehearsal { setup: Setup { fans_per_bus } }, minute = 0
-  var trip = club.line_up(club.bookings(fans_per_bus))
+  var trip = club.line_up(made_up.families(fans_per_bus))
   for mishap in mishaps {
     samples.run(edit trip, mishap.gap)
     minute += mishap.gap
@@ -131,7 +132,7 @@ fn rehearsed(fans_per_bus: club.FansPerBus, mishaps: [Mishap]) -> Rehearsal {
 
 // This looks for a free seat in the night as it was, and never plays it with the newcomer.
 fn model(plan: Rehearsal, id: Size) -> Refusal? {
-  booked = club.bookings(plan.setup.fans_per_bus)
+  booked = made_up.families(plan.setup.fans_per_bus)
   start = club.line_up(booked)
   if start.manifest.spare(booked[id].bus) == 0 { return :bus_full(booked[id].bus) }
   for minute, trip in rehearsal.play(start, plan.events, 620).minutes {

@@ -1,3 +1,4 @@
+import ./made_up
 import ./samples { caravan }
 import ./spreadsheet
 
@@ -179,7 +180,7 @@ test "whatever has gone wrong, a rescue gets every fan to the meeting point" (
   moves: [Move; 10],
 ) {
   set_time_limit(120s)
-  night = rehearse(club.line_up(club.bookings(fans_per_bus)), moves + [Move.rescue])
+  night = rehearse(club.line_up(made_up.families(fans_per_bus)), moves + [Move.rescue])
   for minute in 1..night.minutes.size { expect_no_leaps(night.at(minute - 1), night.at(minute)) }
 
   ending = night.at(night.last_minute())

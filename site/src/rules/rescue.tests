@@ -1,4 +1,5 @@
 import ./club
+import ./made_up
 import ./outcome { Outcome }
 import ./rehearsal { Event, play }
 import ./samples { caravan }
@@ -136,7 +137,7 @@ test "a rescue gets as many fans to the escort as a relief bus alone would" (
 }
 
 fn club_with_breakdowns(fans_per_bus: club.FansPerBus, now: Int, buses: [Size]) -> Trip {
-  var trip = club.line_up(club.bookings(fans_per_bus))
+  var trip = club.line_up(made_up.families(fans_per_bus))
   samples.run(edit trip, now)
   for bus in buses { rehearsal.apply(edit trip, :break_down(bus)) }
   trip
@@ -174,7 +175,7 @@ test "each rescue on offer seats everyone, and none ends better than the proposa
   relief_left: FewHires,
 ) {
   set_time_limit(240s)
-  start = club.line_up(club.bookings(fans_per_bus))
+  start = club.line_up(made_up.families(fans_per_bus))
   events = broken.map(bus => Event { minute: now, change: :break_down(bus) })
   options = propose(play(start, events, escort).at(now), now, escort, relief_left)
   var ends = List<(Int, Int)>()

@@ -1,4 +1,5 @@
 import json
+import ./made_up
 import ./rehearsal { Rehearsal }
 import ./samples { short_list }
 
@@ -182,7 +183,7 @@ test "a written list has everybody's bus, and no cell that would run as a formul
 }
 
 test "the made-up passengers read back as they were written" {
-  booked = club.bookings(each(20, 37, 44))
+  booked = made_up.families(each(20, 37, 44))
   expect read(write(booked)) == booked
 }
 

@@ -1,3 +1,4 @@
+import ./made_up
 import ./outcome { Outcome }
 import ./rehearsal { Event, play }
 import ./samples
@@ -12,7 +13,7 @@ fn followed(take buses: List<Bus>, orders: [Orders]) -> List<Bus> {
 }
 
 fn club_trip(minute: Int) -> Trip {
-  var trip = club.line_up(club.bookings(44))
+  var trip = club.line_up(made_up.families(44))
   samples.run(edit trip, minute)
   trip
 }

@@ -1,4 +1,5 @@
 import test_tabs { css, open_tab, wait }
+import ../rules/made_up
 import ./steps
 
 with test_tabs
@@ -52,7 +53,7 @@ test "a bus that has no bay says how long its rest has to go" {
 test "each family has as many seats under its name as it has people" {
   tab = open_tab("/")
   tab.click("Bus 2")
-  for booking in club.bookings(37).filter(booking => booking.bus == 1) {
+  for booking in made_up.families(37).filter(booking => booking.bus == 1) {
     expect tab.count(css(".seat[data-tip='{booking.name()}']")) == booking.members.size
   }
 }

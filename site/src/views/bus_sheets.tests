@@ -1,4 +1,5 @@
 import test_tabs { BrowserTab, css, open_tab, wait }
+import ../rules/made_up
 import ../rules/rehearsal
 import ../rules/samples { short_list }
 import ./steps { apply_list, break_down, rescue_bus_1_of_the_short_list, saved_text, set_escort }
@@ -119,7 +120,7 @@ test "each made-up passenger has one box, on the sheet of the place where the ma
   expect tab.count(css(".box")) == 444
 
   saved = rehearsal.from_saved(saved_text(tab) else "") else panic("it was saved")
-  booked = club.bookings(37)
+  booked = made_up.families(37)
   families = rehearsal.play(club.line_up(booked), saved.events, 620).at(230).manifest.families
   var expected = Map<Text, List<Text>>()
   for id, family in families {

@@ -1,5 +1,5 @@
 import test_tabs { css, open_tab }
-import ../rules/club
+import ../rules/made_up
 import ./steps { break_down }
 
 test "the log leads back to each event, and starting over can be undone" with test_tabs {
@@ -23,7 +23,7 @@ test "the log says what each change of plan and each rescue was" with test_tabs 
   tab.click("Stagger the rests")
   break_down(tab, "Bus 1", 0)
   tab.click("Send this rescue")
-  families = club.bookings(37).count(booking => booking.bus == 0)
+  families = made_up.families(37).count(booking => booking.bus == 0)
   expect tab.texts(css(".entry")) == [
     "21:40 Bus 2 to rest at Oliveira",
     "21:40 Bus 2 to pass Oliveira",

@@ -1,5 +1,6 @@
 import test_tabs { BrowserTab, css, open_tab, role, wait }
 import ../rules/club
+import ../rules/made_up
 import ../rules/rehearsal { Rehearsal }
 import ../rules/samples
 import ../rules/spreadsheet
@@ -9,7 +10,8 @@ import ./steps {
 }
 
 test "a family can be followed from its bus, to a stop, to another bus" with test_tabs {
-  booking = club.bookings(37).first_where(first => first.members.size > 2) else panic("no family")
+  booking =
+    made_up.families(37).first_where(first => first.members.size > 2) else panic("no family")
   tab = open_tab("/")
   tab.click("Passengers")
   tab.type(css("input[type=search]"), "{booking.surname} {booking.members.join(" ")}")
@@ -50,9 +52,9 @@ test "the download has the buses as booked, even after a rescue" with test_tabs 
 
 test "the made-up passengers can be downloaded and loaded" with test_tabs {
   tab = open_tab("/")
-  made_up = passenger_rows(tab)
+  rows = passenger_rows(tab)
   download_and_open(tab)
   expect tab.has_text(css(".total"), "444 passengers in 153 families.")
   tab.click("Apply")
-  expect tab.is_visible("330 of 444") and passenger_rows(tab) == made_up
+  expect tab.is_visible("330 of 444") and passenger_rows(tab) == rows
 }

@@ -1,5 +1,6 @@
 import test_tabs { BrowserTab, css, open_tab, role, wait }
 import ../rules/club
+import ../rules/made_up
 import ../rules/rehearsal { Event, Rehearsal }
 import ../rules/rescue { Rescue, Transfer }
 import ../rules/samples { short_list }
@@ -169,7 +170,7 @@ test "a full bus is refused, and the made-up passengers stay made up" {
   tab = open_tab("/")
   save_night(tab, Rehearsal { setup: club.Setup { fans_per_bus: 44 } })
   saved = saved_text(tab)
-  family = club.bookings(44)[0].surname
+  family = made_up.families(44)[0].surname
   find(tab, family)
   sell_ticket(tab, "{family}, Bus 1", "Rita")
   expect refusal(tab) == ["Bus 1 is full: all 44 of its seats are booked."]

@@ -1,5 +1,6 @@
 import test_tabs { BrowserTab, css, open_tab, wait }
 import ../rules/club { Setup }
+import ../rules/made_up
 import ../rules/rehearsal { Event, Rehearsal }
 import ../rules/samples { short_list }
 import ./steps {
@@ -67,7 +68,7 @@ test "a proposal names each of the broken bus's families under one bus, and nobo
   tab = open_tab("/")
   break_down(tab, "Bus 1", 0)
   lists = tab.texts(css(".families"))
-  for booking in club.bookings(37) {
+  for booking in made_up.families(37) {
     expect lists.count(list => list.contains(booking.name()))
       == if booking.bus == 0 { 1 } else { 0 }
     if booking.bus == 0 and booking.members.size > 1 {
