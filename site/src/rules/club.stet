@@ -56,25 +56,12 @@ fn can_set_out(booked: [Booking]) -> Bool {
     and List.filled_by(bus_count, bus => booked_on(booked, bus)).all(load => load <= seats)
 }
 
-pub fn Booking.name(self) -> Text {
+// What the page calls a booking: "Silva family", or a lone fan's whole name.
+pub fn Booking.label(self) -> Text {
   [only] = @members else return "{@surname} family"
 
   // The club's own list may have the surname in the name already.
   if only.ends_with(@surname) { only } else { "{only} {@surname}" }
-}
-
-// A list is refused if a name has a tab or a line break, or a family has a line break. So text that
-// comes from anywhere else gets spaces in their place, or its download wouldn't load back.
-pub fn plain_name(text: Str) -> Text { plain_surname(text).replace("\t", " ") }
-
-pub fn plain_surname(text: Str) -> Text { text.replace("\r", " ").replace("\n", " ") }
-
-pub fn Booking.plain(self) -> Booking {
-  Booking {
-    surname: plain_surname(@surname),
-    members: @members.map(name => plain_name(name)),
-    bus: @bus,
-  }
 }
 
 pub fn booked_on(booked: [Booking], bus: Int) -> Int {
@@ -98,5 +85,5 @@ pub fn line_up(booked: [Booking]) -> Trip {
 
 test "a lone fan's surname is given once, if there is one" {
   (name, surname) = each(("Ana", "Silva"), ("Ana Silva", "Silva"), ("Ana Silva", ""))
-  expect Booking { surname, members: [name], bus: 0 }.name() == "Ana Silva"
+  expect Booking { surname, members: [name], bus: 0 }.label() == "Ana Silva"
 }

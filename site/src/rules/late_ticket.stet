@@ -3,6 +3,7 @@
 import unicode
 import ./club { Booking, PassengerList, Setup }
 import ./manifest { Manifest, seats }
+import ./names
 import ./rehearsal { Night, Rehearsal }
 
 // `family` is a place in the list, and `chosen` is the booking that she saw there. `surname` is
@@ -45,7 +46,7 @@ spec fn adds_one(before: [Booking], after: [Booking], ticket: Ticket) -> Bool {
     and before.get(ticket.family) == ticket.chosen
     and every id, was in before {
       if id == ticket.family {
-        after[id].members == was.members + [club.plain_name(unicode.trim(ticket.name))]
+        after[id].members == was.members + [names.loadable_name(unicode.trim(ticket.name))]
           and after[id].bus == was.bus
           and (was.surname == "" or after[id].surname == was.surname)
       } else {
@@ -82,7 +83,7 @@ fn with_relative(booked: [Booking], ticket: Ticket) -> PassengerList {
 
   if booked.get(ticket.family) != ticket.chosen { fail Refusal.family_changed }
   var family = ticket.chosen
-  name = club.plain_name(unicode.trim(ticket.name))
+  name = names.loadable_name(unicode.trim(ticket.name))
   if name.is_empty() { fail Refusal.no_name }
   if family.surname.is_empty() { family.surname = new_surname(booked, ticket.surname) }
   if club.booked_on(booked, family.bus) >= seats { fail Refusal.bus_full(family.bus) }
@@ -95,7 +96,7 @@ fn with_relative(booked: [Booking], ticket: Ticket) -> PassengerList {
 
 // Names are matched as they are in a list, or the download would load back as one family.
 fn new_surname(booked: [Booking], typed: Str) -> Text {
-  surname = club.plain_surname(unicode.trim(typed))
+  surname = names.loadable_surname(unicode.trim(typed))
   if surname.is_empty() { fail Refusal.no_surname }
   key = unicode.name_key(surname)
   if booked.first_where(other => unicode.name_key(other.surname) == key) is some(owner) {

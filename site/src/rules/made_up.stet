@@ -46,5 +46,5 @@ test "every ticket is on a bus, under a name of its own" {
   fans_per_bus = each(20..=seats)
   booked = families(fans_per_bus)
   expect club.line_up(booked).manifest.fans() == bus_count * fans_per_bus
-  expect Set.of(booked.map(booking => booking.name())).size == booked.size
+  expect Set.of(booked.map(booking => booking.label())).size == booked.size
 }

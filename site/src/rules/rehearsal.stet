@@ -6,6 +6,7 @@ import ./club { Setup }
 import ./forecast { Journey }
 import ./hours { are_rests_taken, keep_their_clocks }
 import ./manifest { has_same_people }
+import ./names
 import ./rescue { Rescue }
 import ./route { Stop }
 import ./sightings { Sightings }
@@ -51,7 +52,7 @@ pub Rehearsal is Json
 pub fn from_saved(text: Str) -> Rehearsal? {
   var saved = try json.try_decode<Rehearsal>(text)
   if saved.setup.own_list is some(list) {
-    saved.setup.own_list = list.map(booking => booking.plain())
+    saved.setup.own_list = list.map(names.with_loadable_names)
   }
 
   if are_playable(saved.events) { saved } else { none }

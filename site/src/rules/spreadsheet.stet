@@ -2,6 +2,7 @@
 import csv
 import unicode
 import ./club { Booking, ClubBus, PassengerList }
+import ./names { has_line_break, is_loadable_name }
 import ./seating { BusCell, Fault, Misreading, Refusal, Row }
 
 table Column | portuguese: Str | unaccented: Str {
@@ -92,7 +93,7 @@ fn Line.misreading(self, separator: csv.Separator, places: [Size?], headings: Si
     if not @cell(place).is_empty() { return :extra_cells }
   }
 
-  if @cell(places[Int(Column.name)]).has('\t') { :tab_in_name } else { none }
+  if is_loadable_name(@cell(places[Int(Column.name)])) { none } else { :tab_in_name }
 }
 
 // Two ditto marks read as the quotes around one cell, which swallows the rows between them. An
@@ -109,8 +110,6 @@ fn Line.runs_on(self, separator: csv.Separator, one_line_places: [Size?]) -> Boo
 
   false
 }
-
-fn has_line_break(cell: Str) -> Bool { cell.has('\n') or cell.has('\r') }
 
 // The rows that aren't blank, and the number of a row that can't be read, which ends them.
 fn split(text: Str, separator: csv.Separator, most_lines: Int? = none) -> (List<Line>, Int?) {

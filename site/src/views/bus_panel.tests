@@ -54,7 +54,7 @@ test "each family has as many seats under its name as it has people" {
   tab = open_tab("/")
   tab.click("Bus 2")
   for booking in made_up.families(37).filter(booking => booking.bus == 1) {
-    expect tab.count(css(".seat[data-tip='{booking.name()}']")) == booking.members.size
+    expect tab.count(css(".seat[data-tip='{booking.label()}']")) == booking.members.size
   }
 }
 

@@ -107,7 +107,7 @@ view Pickups(all: List<Ride>) {
 
 fn family_and_size(id: Size) -> Text {
   booking = console.bookings[id]
-  "{booking.name()} ({booking.members.size})"
+  "{booking.label()} ({booking.members.size})"
 }
 
 // Lone fans share one heading, so that a bus full of them still fits on its page.
@@ -122,7 +122,7 @@ view Roll(title: Str, families: List<Size>) {
         if booking.members.size > 1 { <Group title={booking.surname} names={booking.members}/> }
       }
       if not @alone.is_empty() {
-        <Group title="Traveling alone" names={@alone.map(booking => booking.name())}/>
+        <Group title="Traveling alone" names={@alone.map(booking => booking.label())}/>
       }
     </div>
   </section>

@@ -125,7 +125,7 @@ test "each made-up passenger has one box, on the sheet of the place where the ma
   var expected = Map<Text, List<Text>>()
   for id, family in families {
     sheet: Text = if family.place is :on_bus(bus) { words.bus(bus) } else { "the stops" }
-    names: List<Text> = if family.size == 1 { [booked[id].name()] } else { booked[id].members }
+    names: List<Text> = if family.size == 1 { [booked[id].label()] } else { booked[id].members }
     expected.get_or_insert(sheet, []).extend(names)
   }
 

@@ -18,7 +18,7 @@ fn row_of(id: Size) -> Row {
   booking = console.bookings[id]
   Row {
     id,
-    surname: if booking.surname.is_empty() { booking.name() } else { booking.surname },
+    surname: if booking.surname.is_empty() { booking.label() } else { booking.surname },
     members: booking.members.join(", "),
     size: family.size,
     place: match family.place {

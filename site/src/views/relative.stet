@@ -21,7 +21,7 @@ pub view RelativeDialog(family: Size, on.close) {
     }
 
     toasts.show(
-      "{unicode.trim(@ticket.name)} has joined the {console.bookings[family].name()}.",
+      "{unicode.trim(@ticket.name)} has joined the {console.bookings[family].label()}.",
       kind: :success,
     )
     on.close()
@@ -31,7 +31,7 @@ pub view RelativeDialog(family: Size, on.close) {
     <form on.submit={sell()}>
       <h2>"Add a relative"</h2>
       <p class="family muted">
-        "{@ticket.chosen.name()}, booked on {words.bus(@ticket.chosen.bus)}"
+        "{@ticket.chosen.label()}, booked on {words.bus(@ticket.chosen.bus)}"
       </p>
       <label>
         "Name"
@@ -46,7 +46,7 @@ pub view RelativeDialog(family: Size, on.close) {
             autocomplete="off"
             value={edit @ticket.surname}
           />
-          <small>"{@ticket.chosen.name()} was traveling alone, and has no family name yet."</small>
+          <small>"{@ticket.chosen.label()} was traveling alone, and has no family name yet."</small>
         </label>
       }
       if @refusal is some(reason) { <p class="trouble" role="alert">{describe(reason)}</p> }

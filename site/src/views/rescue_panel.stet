@@ -121,8 +121,8 @@ view Rides(all: List<Ride>) {
 fn family_label(id: Size) -> Text {
   booking = console.bookings[id]
   if booking.members.size == 1 {
-    booking.name()
+    booking.label()
   } else {
-    "{booking.name()} ({booking.members.size})"
+    "{booking.label()} ({booking.members.size})"
   }
 }

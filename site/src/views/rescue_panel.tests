@@ -69,10 +69,10 @@ test "a proposal names each of the broken bus's families under one bus, and nobo
   break_down(tab, "Bus 1", 0)
   lists = tab.texts(css(".families"))
   for booking in made_up.families(37) {
-    expect lists.count(list => list.contains(booking.name()))
+    expect lists.count(list => list.contains(booking.label()))
       == if booking.bus == 0 { 1 } else { 0 }
     if booking.bus == 0 and booking.members.size > 1 {
-      expect lists.any(list => list.contains("{booking.name()} ({booking.members.size})"))
+      expect lists.any(list => list.contains("{booking.label()} ({booking.members.size})"))
     }
   }
 }

@@ -19,7 +19,7 @@ fn seating(bus: Size) -> List<Seat> {
       :rescued
     }
 
-    all.grow_by(family.size, Seat { use, hue: id * 137 % 360, tip: booking.name() })
+    all.grow_by(family.size, Seat { use, hue: id * 137 % 360, tip: booking.label() })
   }
 
   all.grow_by(seats - all.size, Seat { use: :spare, tip: "Spare" })

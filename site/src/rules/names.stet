@@ -1,0 +1,32 @@
+// What a name may contain. A family's has no line break, and a passenger's has no tab either. A
+// list that breaks this rule is refused. So a name that comes from anywhere else gets spaces in
+// their place, or its download wouldn't load back.
+import ./club { Booking }
+
+const line_breaks: List<Text> = ["\r", "\n"]
+const barred_from_names = line_breaks + ["\t"]
+
+pub fn has_line_break(text: Str) -> Bool { has_any(text, line_breaks) }
+
+pub fn is_loadable_name(text: Str) -> Bool { not has_any(text, barred_from_names) }
+
+pub fn loadable_name(text: Str) -> Text { with_spaces_for(text, barred_from_names) }
+
+pub fn loadable_surname(text: Str) -> Text { with_spaces_for(text, line_breaks) }
+
+pub fn with_loadable_names(booking: Booking) -> Booking {
+  Booking {
+    surname: loadable_surname(booking.surname),
+    members: booking.members.map(name => loadable_name(name)),
+    bus: booking.bus,
+  }
+}
+
+fn has_any(text: Str, marks: [Text]) -> Bool { marks.any(mark => text.contains(mark)) }
+
+fn with_spaces_for(take text: Text, marks: [Text]) -> Text {
+  for mark in marks { text = text.replace(mark, " ") }
+  text
+}
+
+expect loadable_name("a\tb\r\nc") == "a b  c" and loadable_surname("a\tb\r\nc") == "a\tb  c"
