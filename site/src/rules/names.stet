@@ -3,12 +3,12 @@
 // their place, or its download wouldn't load back.
 import ./club { Booking }
 
-const line_breaks: List<Text> = ["\r", "\n"]
-const barred_from_names = line_breaks + ["\t"]
+const line_breaks = ascii_set("\r\n")
+const barred_from_names = ascii_set("\r\n\t")
 
-pub fn has_line_break(text: Str) -> Bool { has_any(text, line_breaks) }
+pub fn has_line_break(text: Str) -> Bool { text.bytes.find_in(line_breaks) is not none }
 
-pub fn is_loadable_name(text: Str) -> Bool { not has_any(text, barred_from_names) }
+pub fn is_loadable_name(text: Str) -> Bool { text.bytes.find_in(barred_from_names) is none }
 
 pub fn loadable_name(text: Str) -> Text { with_spaces_for(text, barred_from_names) }
 
@@ -22,11 +22,8 @@ pub fn with_loadable_names(booking: Booking) -> Booking {
   }
 }
 
-fn has_any(text: Str, marks: [Text]) -> Bool { marks.any(mark => text.contains(mark)) }
-
-fn with_spaces_for(take text: Text, marks: [Text]) -> Text {
-  for mark in marks { text = text.replace(mark, " ") }
-  text
+fn with_spaces_for(text: Str, barred: AsciiSet) -> Text {
+  text.bytes.map(byte => if barred.has(byte) { u8(' ') } else { byte }).into_text_lossy()
 }
 
 expect loadable_name("a\tb\r\nc") == "a b  c" and loadable_surname("a\tb\r\nc") == "a\tb  c"

@@ -34,11 +34,23 @@ pub type Fault =
   | overbooked(bus: Int, fans: Int)
   | no_room(family: Text, fans: Int)
 
+// Rows are numbered from 1, so a fault of the whole list comes before theirs.
+fn Fault.row(self) -> Int {
+  match self {
+    :unreadable(row) | :misread(row, _) | :no_name(row) => row
+    :no_such_bus(row, _) | :second_bus(row, _, _) => row
+    else => 0
+  }
+}
+
 pub data Refusal { faults: List<Fault> }
 
-// The bookings are in the order of each family's first row.
-pub fn book(rows: [Row]) -> PassengerList {
+// The bookings are in the order of each family's first row. `other_faults` are those of rows that
+// aren't passengers', such as the heading. A refusal gives all the faults from the top of the list
+// down.
+pub fn book(rows: [Row], other_faults: [Fault] = []) -> PassengerList {
   claim if succeeds { are_sound(rows) and result.size == gather(rows).size }
+  claim if succeeds { other_faults.is_empty() }
 
   // Each family has one booking, with all of its rows' names, on any bus that one of them names.
   claim if succeeds {
@@ -52,8 +64,11 @@ pub fn book(rows: [Row]) -> PassengerList {
   // Nobody is lost or doubled.
   claim if succeeds { result.sum(booking => booking.members.size) == rows.size }
 
-  faults = faulty_rows(rows)
-  if not faults.is_empty() { fail Refusal { faults } }
+  faults = faulty_rows(rows) + other_faults
+  if not faults.is_empty() {
+    fail Refusal { faults: faults.sorted_by(fault => fault.row()) }
+  }
+
   if rows.is_empty() { fail Refusal { faults: [:no_passengers] } }
   if rows.size > most_passengers { fail Refusal { faults: [:too_many(rows.size)] } }
 
@@ -76,7 +91,7 @@ spec fn are_sound(rows: [Row]) -> Bool {
   }
 }
 
-pub fn faulty_rows(rows: [Row]) -> List<Fault> {
+fn faulty_rows(rows: [Row]) -> List<Fault> {
   claim result.is_empty() == are_sound(rows)
 
   var faults = List<Fault>(), first_buses = Map<Text, ClubBus>()
