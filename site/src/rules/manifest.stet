@@ -33,10 +33,11 @@ pub fn Manifest.aboard(self, bus: Size) -> Int {
   @families.sum(family => family.seats_used_on(bus))
 }
 
+// The fans that a bus will bring in: those aboard, and those that it's keeping seats for.
+pub fn Manifest.load(self, bus: Size) -> Int { @families.sum(family => family.seats_taken_on(bus)) }
+
 // The seats that are neither sat in nor kept for anyone.
-pub fn Manifest.spare(self, bus: Size) -> Int {
-  seats - @families.sum(family => family.seats_taken_on(bus))
-}
+pub fn Manifest.spare(self, bus: Size) -> Int { seats - @load(bus) }
 
 // Adds a family, if the bus has room for all of it.
 pub fn Manifest.book(edit self, size: FamilySize, bus: Size) -> Bool {

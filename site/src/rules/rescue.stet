@@ -3,7 +3,6 @@
 import json { Json }
 import ./bus { boarding_minutes }
 import ./forecast { look_ahead }
-import ./manifest { seats }
 import ./packing
 import ./route { Stop }
 import ./trip { Trip }
@@ -20,28 +19,8 @@ pub fn Rescue.carry_out(self, edit trip: Trip) {
   for transfer in @transfers { _ = trip.send_for(transfer.family, transfer.bus) }
 }
 
-// The page proposes a rescue each time that the clock is moved, so each search for a better one is
-// bounded. A plan takes a forecast for each point where fans are waiting, and one more to time it.
-const most_forecasts = 60
-
-// A rescue that's being worked out, and the trip as it would leave it. It asks nothing of the buses
-// in `passed_over`, and sends a relief bus to each point in `hires_first` before it looks for
-// seats.
-type Draft {
-  trip: Trip,
-  passed_over: List<Size> = [],
-  hires_first: List<Int> = [],
-  rescue: Rescue = Rescue {},
-  hired_for: List<Int> = [],  // The point that each of the rescue's relief buses goes to.
-}
-
-// A finished draft, and how it ends.
-pub type Plan {
-  pub readonly rescue: Rescue,
-  pub readonly fans_late: Int,
-  passed_over: List<Size>,
-  hired_for: List<Int>,
-}
+// A rescue, and how it ends.
+pub type Plan { pub readonly rescue: Rescue, pub readonly fans_late: Int }
 
 pub fn Plan.hires(self) -> Int { @rescue.relief.size }
 
@@ -71,14 +50,20 @@ pub fn Options.get(self, choice: Choice) -> Plan? {
 
 // `relief_left` is how many more relief buses the night may hire.
 pub fn propose(trip: Trip, now: Int, escort: Size, relief_left: Int) -> Options {
-  by_relief = Draft { trip }.finish(now, escort, only_relief: true)
-  (shared, tried) = share_out(trip, now, escort)
+  relief_trial = Draft { trip, uses_spare_seats: false }.finish(now, escort)
+  only_relief = relief_trial.plan
+  Search { best, tried } = search_by_passing_over_buses(trip, now, escort)
 
   // This uses the spare seats of the buses behind, and only hires if somebody doesn't fit.
-  is_relief_better = by_relief.hires() <= shared.hires() and by_relief.fans_late < shared.fans_late
-  seats_first = if is_relief_better { by_relief } else { shared }
-  mixed = if seats_first.fans_late > 0 { hire_fewer(trip, now, escort, by_relief) } else { [] }
-  choose(seats_first, by_relief, tried + mixed, relief_left)
+  is_relief_better = only_relief.hires() <= best.hires() and only_relief.fans_late < best.fans_late
+  seats_first = if is_relief_better { only_relief } else { best }
+  mixed = if seats_first.fans_late > 0 {
+    search_by_dropping_hires(trip, now, escort, relief_trial.hired_for)
+  } else {
+    []
+  }
+
+  choose(seats_first, only_relief, tried + mixed, relief_left)
 }
 
 // The fewest fans late comes first, and then the fewest relief buses.
@@ -120,48 +105,55 @@ spec fn Plan.is_as_good_as(self, other: Plan) -> Bool {
     or (@fans_late == other.fans_late and @rescue.relief.size <= other.rescue.relief.size)
 }
 
-// A pickup can lose a bus its bay, or keep it in one that another needs, so only timing a plan
-// shows who is late. While anyone is, each round passes over the bus that is best done without.
-// This returns the best plan that hires no more, and all that were timed on the way.
-fn share_out(trip: Trip, now: Int, escort: Size) -> (Plan, List<Plan>) {
-  var best = Draft { trip }.finish(now, escort)
-  var latest = copy best, tried = List<Plan>(), tries_left = most_tries(trip)
+// The best plan that hires no more than the first did, and the others that were timed on the way.
+data Search { best: Plan, tried: List<Plan> }
+
+// This starts from the spare seats. A pickup can lose a bus its bay, or keep it in one that another
+// needs, so only timing a plan shows who is late. While anyone is, each round passes over the bus
+// that is best done without.
+fn search_by_passing_over_buses(trip: Trip, now: Int, escort: Size) -> Search {
+  var latest = Draft { trip }.finish(now, escort)
+  var best = copy latest.plan, tried = List<Plan>(), tries_left = most_tries(trip)
   while best.fans_late > 0 {
-    var others = List<Plan>()
-    for bus in Set.of(latest.rescue.transfers.map(transfer => transfer.bus)) {
+    var round = List<Trial>()
+    for bus in Set.of(latest.plan.rescue.transfers.map(transfer => transfer.bus)) {
       if bus >= trip.buses.size or tries_left == 0 { continue }
       tries_left -= 1
-      others.push(Draft { trip, passed_over: latest.passed_over + [bus] }.finish(now, escort))
+      round.push(Draft { trip, passed_over: latest.passed_over + [bus] }.finish(now, escort))
     }
 
-    tried.extend(others)
-    latest =
-      others.filter(plan => plan.hires() <= best.hires()).min_by(plan => plan.fans_late) else break
-    if latest.fans_late < best.fans_late { best = latest }
+    tried.append(round.map(trial => trial.plan))
+    round.retain(trial => trial.plan.hires() <= best.hires())
+    latest = round.min_by(trial => trial.plan.fans_late) else break
+    if latest.plan.fans_late < best.fans_late { best = latest.plan }
   }
 
-  (best, tried)
+  Search { best, tried }
 }
 
-// Some of the stranded may need a relief bus to be in time, and not others. So each round uses the
-// spare seats in place of the hire that is best done without. This returns all that it timed.
-fn hire_fewer(trip: Trip, now: Int, escort: Size, by_relief: Plan) -> List<Plan> {
-  var kept = copy by_relief.hired_for, tried = List<Plan>(), tries_left = most_tries(trip)
+// This starts from only relief buses, which go to the points in `hires`. Some of the stranded may
+// need one to be in time, and not others. So each round uses the spare seats in place of the hire
+// that is best done without. It returns all that it timed.
+fn search_by_dropping_hires(trip: Trip, now: Int, escort: Size, hires: List<Int>) -> List<Plan> {
+  var kept = copy hires, tried = List<Plan>(), tries_left = most_tries(trip)
   while kept.size > 1 {
-    var others = List<(List<Int>, Plan)>()
+    var round = List<Trial>()
     for hire, point in kept {
       if kept.find(point) != hire or tries_left == 0 { continue }
       tries_left -= 1
-      hires_first = kept[..hire] + kept[hire + 1..]
-      others.push((hires_first, Draft { trip, hires_first }.finish(now, escort)))
+      round.push(Draft { trip, hires_first: kept[..hire] + kept[hire + 1..] }.finish(now, escort))
     }
 
-    tried.append(others.map(((_, plan)) => plan))
-    kept = others.min_by(((_, plan)) => plan.cost())?.0 else break
+    tried.append(round.map(trial => trial.plan))
+    kept = round.min_by(trial => trial.plan.cost())?.hires_first else break
   }
 
   tried
 }
+
+// The page proposes a rescue each time that the clock is moved, so each search for a better one is
+// bounded. A plan takes a forecast for each point where fans are waiting, and one more to time it.
+const most_forecasts = 60
 
 fn most_tries(trip: Trip) -> Int { most_forecasts / (stranded_points(trip).size + 1) }
 
@@ -171,19 +163,34 @@ fn stranded_points(trip: Trip) -> Set<Int> {
   Set.of(stranded.map(family => trip.point_of(family)).sorted())
 }
 
-fn Draft.finish(take self, now: Int, escort: Size, only_relief: Bool = false) -> Plan {
+// A rescue that's being worked out, and the trip as it would leave it.
+type Draft {
+  trip: Trip,
+  uses_spare_seats: Bool = true,
+  passed_over: List<Size> = [],  // It asks nothing of these buses.
+  hires_first: List<Int> = [],   // It hires for these points before it looks for seats.
+  rescue: Rescue = Rescue {},
+  hired_for: List<Int> = [],  // The point that each of the rescue's relief buses goes to.
+}
+
+// A finished draft's plan, and what a search needs of that draft to make its next one.
+data Trial { plan: Plan, passed_over: List<Size>, hires_first: List<Int>, hired_for: List<Int> }
+
+fn Draft.finish(take self, now: Int, escort: Size) -> Trial {
   for point in stranded_points(@trip) {
     for _ in 0..@hires_first.count(other => other == point) { @hire_relief(point) }
-    if not only_relief { @use_spare_seats(point, now, escort) }
+    if @uses_spare_seats { @use_spare_seats(point, now, escort) }
     while not @waiting_at(point).is_empty() { @hire_relief(point) }
   }
 
-  var fans_late = 0
-  for bus, journey in look_ahead(@trip.buses, now, escort) {
-    if journey.minutes_late(escort) > 0 { fans_late += seats - @trip.manifest.spare(bus) }
+  journeys = look_ahead(@trip.buses, now, escort)
+  fans_late = forecast.fans_late(journeys, escort, bus => @trip.manifest.load(bus))
+  Trial {
+    plan: Plan { rescue: @rescue, fans_late },
+    passed_over: @passed_over,
+    hires_first: @hires_first,
+    hired_for: @hired_for,
   }
-
-  Plan { rescue: @rescue, fans_late, passed_over: @passed_over, hired_for: @hired_for }
 }
 
 fn Draft.use_spare_seats(edit self, point: Int, now: Int, escort: Size) {

@@ -4,7 +4,6 @@ import json { Json }
 import ./bus { Bus, rests_at }
 import ./club
 import ./forecast { look_ahead }
-import ./manifest { seats }
 import ./route { Stop, leg_minutes, meeting_point }
 import ./trip { Trip }
 
@@ -19,18 +18,14 @@ type Cost = (Int, Int, Int, Int)
 fn cost_of(buses: List<Bus>, loads: [Int], now: Int, escort: Size) -> Cost {
   journeys = look_ahead(buses, now, escort)
   arrivals = journeys.filter_map(journey => journey.arrival)
-  var late = 0
-  for id, journey in journeys {
-    if journey.minutes_late(escort) > 0 { late += loads[id] }
-  }
-
+  late = forecast.fans_late(journeys, escort, id => loads[id])
   (late, journeys.sum(journey => journey.overflows()), arrivals.max() else now, arrivals.sum())
 }
 
 // New orders for the buses whose plan should change. There are none if it finds nothing better.
 pub fn suggest(trip: Trip, now: Int, escort: Size) -> List<Orders> {
   current = trip.buses
-  loads = List.filled_by(current.size, id => seats - trip.manifest.spare(id))
+  loads = List.filled_by(current.size, id => trip.manifest.load(id))
 
   // Buses that travel close together compete for bays, so the present order may be the better one.
   var reordered = copy current
