@@ -3,10 +3,10 @@ import storage
 import extra/undo
 import widgets/toasts
 import ./playback
-import ./rules/club
+import ./rules/club { Setup }
 import ./rules/late_ticket { Ticket }
 import ./rules/outcome { Outcome }
-import ./rules/rehearsal { Change, Event, Rehearsal, most_events, most_relief_buses }
+import ./rules/rehearsal { Change, Event, Rehearsal, Revision, most_events, most_relief_buses }
 import ./words
 
 // Undo brings back the clock too, so that she sees what it has changed.
@@ -58,12 +58,24 @@ pub fn preview(change: Change) -> rehearsal.Night {
   rehearsal.play(@line_up, @events[..@past_count] + [Event { minute: @now, change }], @escort)
 }
 
+// Each thing that she does is saved here, as one step for Undo. If `update` fails, nothing is saved
+// and there's no step.
+fn save<R: Owned, E>(update: pure fn(edit Rehearsal) -> R fails E) -> R fails E {
+  // The snapshot has to have whatever another tab has just saved, or Undo would erase that.
+  @saved.read_again()
+  before = snapshot()
+  answer = @saved.change(update)
+  @history.record(before)
+  answer
+}
+
+type NightIsFull {}
+
 // Makes a change at the minute on the clock. Returns false if the night has no room for it.
 pub fn make(change: Change) -> ignorable Bool {
   event = Event { minute: @now, change }
-  before = snapshot()
   later_count = @events.size - @past_count
-  if not @saved.change(it => it.add(event)) {
+  save(it => if not it.add(event) { fail NightIsFull {} }) catch _ {
     toasts.show(
       "A night can have at most {most_events} changes and {most_relief_buses} relief buses.",
       kind: :warning,
@@ -71,7 +83,6 @@ pub fn make(change: Change) -> ignorable Bool {
     return false
   }
 
-  @history.record(before)
   if later_count > 0 {
     dropped = later_count.with_noun("later event", "later events")
     toasts.show("The night now goes differently, without {dropped}. Undo puts it back.")
@@ -80,38 +91,26 @@ pub fn make(change: Change) -> ignorable Bool {
   true
 }
 
-pub fn start_over() {
-  before = snapshot()
-  @history.record(before)
-  @saved.change(it => it.events.clear())
-  @cursor = 0
-  report_dropped(before)
-}
-
-// A list that she has just loaded starts the night over, even if it's the one in use.
-pub fn set_up(chosen: club.Setup, is_list_loaded: Bool = false) {
-  if chosen == @setup and not is_list_loaded { return }
-  before = snapshot()
-  @history.record(before)
-  if is_list_loaded or not chosen.has_same_crowd(@setup) { @cursor = 0 }
-  @saved.change(it => if is_list_loaded {
-    it = Rehearsal { setup: chosen }
-  } else {
-    it.set_up(chosen)
-  })
-
-  report_dropped(before)
-}
-
 // The events and the clock stay as they are. A refusal changes nothing.
-pub fn sell(ticket: Ticket) {
-  before = snapshot()
-  @saved.change(it => it = late_ticket.sell(it, ticket))
-  @history.record(before)
+pub fn sell(ticket: Ticket) { save(it => it = late_ticket.sell(it, ticket)) }
+
+pub fn start_over() { revise(:start_over) }
+
+// A form that she applies untouched is no step for Undo.
+pub fn set_up(chosen: Setup) {
+  if chosen != @setup { revise(:set_up(chosen)) }
 }
 
-fn report_dropped(before: Snapshot) {
-  count = before.rehearsal.events.size - @events.size
+pub fn load_list(chosen: Setup) { revise(:load_list(chosen)) }
+
+fn revise(revision: Revision) {
+  event_count = @events.size
+  has_started_over = save(it => it.revise(revision))
+  if has_started_over { @cursor = 0 }
+  report_dropped(event_count - @events.size)
+}
+
+fn report_dropped(count: Int) {
   if count == 0 { return }
 
   dropped = count.with_noun("event was", "events were")

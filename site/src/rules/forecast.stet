@@ -36,7 +36,8 @@ pub spec fn Journey.is_in_by(self, minute: Int) -> Bool {
 
 pub fn Journey.overflows(self) -> Int { @visits.count(visit => visit.rest == :overflow) }
 
-// How both searches count the fans who would miss the escort. `Outcome` counts them its own way, family by family, so that the tests can check one against the other.
+// How both searches count the fans who would miss the escort. `Outcome` counts them its own way,
+// family by family, so that the tests can check one against the other.
 pub fn fans_late(journeys: [Journey], escort: Int, load_of: fn(Size) -> Int) -> Int {
   var late = 0
   for bus, journey in journeys {

@@ -91,10 +91,24 @@ pub fn Rehearsal.add(edit self, event: Event) -> ignorable Bool {
   true
 }
 
-// A rescue names families, so the events can't outlast a change in who is coming.
-pub fn Rehearsal.set_up(edit self, setup: Setup) {
-  if not setup.has_same_crowd(@setup) { @events.clear() }
-  @setup = setup
+// What she can do to a rehearsal as a whole. `load_list` has a setup with the list that she loaded.
+pub type Revision = start_over | set_up(Setup) | load_list(Setup)
+
+// This alone says when a night starts over, and returns whether it has.
+pub fn Rehearsal.revise(edit self, revision: Revision) -> ignorable Bool {
+  starts_over = match revision {
+    :start_over => true
+
+    // A rescue names families, so the events can't outlast a change in who is coming.
+    :set_up(setup) => not setup.has_same_crowd(@setup)
+
+    // Any list that she loads counts, even the one that's in use.
+    :load_list(_) => true
+  }
+
+  if starts_over { @events.clear() }
+  if revision is :set_up(setup) | :load_list(setup) { @setup = setup }
+  starts_over
 }
 
 // A change to a bus that isn't under way does nothing.

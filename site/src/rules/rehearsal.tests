@@ -17,7 +17,7 @@ test "the events outlast new hours, but not a new list or the made-up fans comin
     (Setup {}, 0),
   )
   var rehearsal = Rehearsal { setup: listed, events: [Event { minute: 5, change: :hold(0) }] }
-  rehearsal.set_up(next)
+  expect rehearsal.revise(:set_up(next)) == (events_left == 0)
   expect rehearsal.events.size == events_left and rehearsal.setup == next
 }
 

@@ -36,7 +36,7 @@ pub view SetupDialog(on.close) {
 
     match @reading {
       :nothing => console.set_up(chosen)
-      :ready(list) => console.set_up(Setup { ..chosen, own_list: list }, is_list_loaded: true)
+      :ready(list) => console.load_list(Setup { ..chosen, own_list: list })
       :refused(_) => return
     }
 
