@@ -1,5 +1,6 @@
-// How the page writes times, places and buses.
+// How the page writes times, places, buses and families.
 import ./rules/bus { Bus }
+import ./rules/club { Booking }
 import ./rules/route
 
 // The time on a clock, from the minutes since some midnight.
@@ -13,6 +14,18 @@ pub fn span(minutes: Int) -> Text {
 }
 
 pub fn bus(id: Int) -> Text { "Bus {id + 1}" }
+
+pub fn marked_bus(id: Int) -> Text {
+  if club.is_relief(id) { "{bus(id)} (relief)" } else { bus(id) }
+}
+
+// A captain's sheet gives the size of every family that's picked up, even a lone fan's.
+pub fn family_and_size(booking: Booking) -> Text { "{booking.label()} ({booking.members.size})" }
+
+// The rescue panel leaves a lone fan's out.
+pub fn family_and_size_unless_alone(booking: Booking) -> Text {
+  if booking.members.size == 1 { booking.label() } else { family_and_size(booking) }
+}
 
 // A point on the road is a town if there's a stop there, and otherwise the nearest kilometer post.
 pub fn point(position: Int) -> Text {

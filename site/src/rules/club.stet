@@ -9,6 +9,9 @@ import ./trip { Trip }
 pub const bus_count = 12
 pub type ClubBus = Int where 0 <= it < bus_count
 
+// Relief buses are numbered after the club's own.
+pub fn is_relief(bus: Int) -> Bool { bus >= bus_count }
+
 const minutes_between_buses = 3
 const speeds: List<Speed> = [71, 73, 72, 73, 72, 69, 70, 68, 71, 69, 70, 68]
 
@@ -63,6 +66,8 @@ pub fn Booking.label(self) -> Text {
   // The club's own list may have the surname in the name already.
   if only.ends_with(@surname) { only } else { "{only} {@surname}" }
 }
+
+pub fn head_count(booked: [Booking]) -> Int { booked.sum(booking => booking.members.size) }
 
 pub fn booked_on(booked: [Booking], bus: Int) -> Int {
   booked.sum(booking => if booking.bus == bus { booking.members.size } else { 0 })

@@ -1,4 +1,5 @@
 // How a night ends, in the few figures that an organizer asks for.
+import ./lists { positions }
 import ./manifest { Family }
 import ./rehearsal { Night }
 import ./trip { is_stuck }
@@ -48,8 +49,7 @@ pub fn Outcome.new(night: Night, escort: Int) -> Outcome {
   }
 
   ending = night.ending()
-  used_buses = List<Size>
-    .filled_by(night.journeys.size, bus => bus)
+  used_buses = positions(night.journeys.size)
     .filter(bus => ending.manifest.families.any(family => family.place == :on_bus(bus)))
   arrivals = used_buses.filter_map(bus => night.journeys[bus].arrival)
   var outcome = Outcome {

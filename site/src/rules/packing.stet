@@ -1,4 +1,5 @@
 // Fits whole families into spare seats.
+import ./lists { positions }
 
 // For each family, the position in `rooms` of the bus that takes it. This may miss a tighter
 // packing, but it leaves no family out that would fit in the seats that remain.
@@ -6,16 +7,14 @@ pub fn pack(sizes: [Int], rooms: [Int]) -> List<Size?> {
   var seating = List<Size?>.filled(sizes.size, none)
 
   // Small gaps and large families are the hardest to match, so they go first.
-  var unseated = positions(sizes).sorted_by(family => -sizes[family])
-  for bus in positions(rooms).sorted_by(bus => rooms[bus]) {
+  var unseated = positions(sizes.size).sorted_by(family => -sizes[family])
+  for bus in positions(rooms.size).sorted_by(bus => rooms[bus]) {
     for family in fullest_load(unseated, sizes, rooms[bus]) { seating[family] = bus }
     unseated.retain(family => seating[family] is none)
   }
 
   seating
 }
-
-fn positions(items: [Int]) -> List<Size> { List.filled_by(items.size, position => position) }
 
 // The families that fill the most of `room`, with a preference for those that are listed first.
 fn fullest_load(families: [Size], sizes: [Int], room: Int) -> List<Size> {

@@ -1,6 +1,7 @@
 // Turns the rows of the club's own list into bookings. A list is taken whole or not at all.
 import unicode
 import ./club { Booking, ClubBus, PassengerList, bus_count }
+import ./lists { positions }
 import ./manifest { seats }
 
 pub const most_passengers = bus_count * seats
@@ -220,5 +221,3 @@ spec fn are_only_seated(before: [Household], after: [Household]) -> Bool {
 spec fn load_of(families: [Household], bus: Int) -> Int {
   families.sum(family => if family.bus == bus { family.rows.size } else { 0 })
 }
-
-fn positions(count: Size) -> List<Size> { List.filled_by(count, position => position) }

@@ -19,7 +19,7 @@ pub view BusPanel(id: Size) {
       <h2>
         {words.bus(id)}
         <small class="muted">
-          if id >= club.bus_count { "relief, " }
+          if club.is_relief(id) { "relief, " }
           "{bus.speed} km/h"
         </small>
       </h2>

@@ -35,7 +35,7 @@ pub view SheetsDialog(on.close) {
 
 view Sheet(id: Size, sheet: BusSheet) {
   <article class="sheet light" aria-label="Sheet for {words.bus(id)}">
-    <Title text="{words.bus(id)}{if id >= club.bus_count { " (relief)" } else { "" }}"/>
+    <Title text={words.marked_bus(id)}/>
     if not sheet.ahead.is_empty() { <Stops ahead={sheet.ahead}/> }
     <div class="notes">
       <p class="ending">{ending(id)}</p>
@@ -96,18 +96,14 @@ fn ending(bus: Size) -> Text {
 view Pickups(all: List<Ride>) {
   <h4>"Pickups to come"</h4>
   for ride in all key ride.point {
+    families = ride.families.map(id => words.family_and_size(console.bookings[id]))
     <p class="call">
       <strong>
         "Pick up {ride.fans} at {words.point(ride.point)}, by {console.time(ride.aboard_by)}:"
       </strong>
-      " {ride.families.map(family_and_size).join(", ")}"
+      " {families.join(", ")}"
     </p>
   }
-}
-
-fn family_and_size(id: Size) -> Text {
-  booking = console.bookings[id]
-  "{booking.label()} ({booking.members.size})"
 }
 
 // Lone fans share one heading, so that a bus full of them still fits on its page.
@@ -116,7 +112,7 @@ view Roll(title: Str, families: List<Size>) {
   live alone = @booked.filter(booking => booking.members.size == 1)
 
   <section class="roll">
-    <h4>"{title} · Head count: {@booked.sum(booking => booking.members.size)}"</h4>
+    <h4>"{title} · Head count: {club.head_count(@booked)}"</h4>
     <div class="names">
       for i, booking in @booked key i {
         if booking.members.size > 1 { <Group title={booking.surname} names={booking.members}/> }

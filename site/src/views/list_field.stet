@@ -83,7 +83,7 @@ view Faults(all: List<Text>) {
 }
 
 view Loads(list: PassengerList) {
-  fans = list.sum(booking => booking.members.size)
+  fans = club.head_count(list)
 
   <p class="total">
     <strong>{fans.with_noun("passenger", "passengers")}</strong>

@@ -2,7 +2,6 @@
 import ../console
 import ../playback
 import ../proposal { Offer }
-import ../rules/club
 import ../rules/outcome { Outcome }
 import ../rules/rehearsal { most_relief_buses }
 import ../rules/rescue { Choice, Options, Plan, Rescue }
@@ -105,24 +104,14 @@ fn consequence(outcome: Outcome) -> Text {
 view Rides(all: List<Ride>) {
   <ul>
     for ride in all key (ride.bus, ride.point) {
+      families = ride.families.map(id => words.family_and_size_unless_alone(console.bookings[id]))
       <li>
         <p class="ride">
-          <strong>
-            {words.bus(ride.bus)} if ride.bus >= club.bus_count { " (relief)" }
-          </strong>
+          <strong>{words.marked_bus(ride.bus)}</strong>
           " takes {ride.fans} at {words.point(ride.point)}, by {console.time(ride.aboard_by)}"
         </p>
-        <p class="families">{ride.families.map(family_label).join(", ")}</p>
+        <p class="families">{families.join(", ")}</p>
       </li>
     }
   </ul>
-}
-
-fn family_label(id: Size) -> Text {
-  booking = console.bookings[id]
-  if booking.members.size == 1 {
-    booking.label()
-  } else {
-    "{booking.label()} ({booking.members.size})"
-  }
 }

@@ -75,7 +75,7 @@ pub view SetupDialog(on.close) {
             />
           </label>
           if @kept_list is some(list) {
-            fans = list.sum(booking => booking.members.size)
+            fans = club.head_count(list)
             <div class="row">
               <p>
                 "Your list of "
