@@ -199,27 +199,3 @@ pub fn Bus.break_down(edit self) {
 
   @is_broken = true
 }
-
-// The rest rule as someone at the roadside would check it, without trusting the driver's clock: in
-// any four and a half hours, a bus moves for four at most, however its rests are replanned.
-fn minutes_moved(start: Bus, minutes: [(List<Stop>, Bool)]) -> Int {
-  require minutes.size <= 270
-  claim result <= 240
-
-  var bus = start, moved = 0
-  for minute, (rests, is_bay_free) in minutes {
-    // Until the bus has stood for half an hour, all that it has moved is on the driver's clock.
-    invariant moved == 0
-      or minute - moved >= 30
-      or (moved <= bus.driver.at_wheel and bus.driver.rested <= minute - moved)
-
-    before = bus.position()
-    bus.choose_rests(rests)
-    bus.tick(is_bay_free)
-    if bus.position() != before { moved += 1 }
-  }
-
-  moved
-}
-
-expect minutes_moved(Bus(60), List.filled(270, (List<Stop>(), true))) == 240

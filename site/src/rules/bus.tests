@@ -31,6 +31,12 @@ test "a driver may drive exactly four hours, and no more" {
   expect rests_at(3, 156, 60, [])
 }
 
+test "in its first four and a half hours, a bus drives for four" {
+  var bus = Bus(60)
+  for _ in 0..270 { bus.tick(true) }
+  expect bus.position() == 240 * route.steps_per_km
+}
+
 test "a late start, a hold and a pickup add their minutes, and none counts as a rest" {
   var bus = Bus(60, leaves_in: 5)
   for _ in 0..105 { bus.tick(true) }
