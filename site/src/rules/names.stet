@@ -10,7 +10,13 @@ pub fn has_line_break(text: Str) -> Bool { text.bytes.find_in(line_breaks) is no
 
 pub fn is_loadable_name(text: Str) -> Bool { text.bytes.find_in(barred_from_names) is none }
 
-pub fn loadable_name(text: Str) -> Text { with_spaces_for(text, barred_from_names) }
+pub fn loadable_name(text: Str) -> Text {
+  // A late ticket's claim is proved on the assumption that this returns.
+  claim never panics
+  claim terminates
+
+  with_spaces_for(text, barred_from_names)
+}
 
 pub fn loadable_surname(text: Str) -> Text { with_spaces_for(text, line_breaks) }
 
