@@ -1,9 +1,48 @@
 import test_tabs { css, open_tab, wait }
 import ./rules/rehearsal { Event, Rehearsal }
 import ./rules/stagger { Orders }
-import ./views/steps { break_down, save_night, save_text }
+import ./views/steps { break_down, paste_list, save_night, save_text }
 
 with test_tabs
+
+test "the README's example runs as shown" {
+  set_time_limit(120s)
+  rows = """
+    Name;Family;Bus
+    Ana;Silva;6
+    Caio;Silva;
+    Davi;Lima;2
+    Elisa;Lima;
+    Rui;Lima;
+    Bruno;;7
+    """
+  forecast = css(".summary h2, .verdict dd")
+  tab = open_tab("/")
+  paste_list(tab, rows)
+  expect tab.texts(css(".total"))[0].starts_with("6 passengers in 3 families.")
+  tab.click("Apply")
+  expect tab.texts(forecast)
+    == ["2 buses will miss the 08:00 escort", "3 of 6", "08:06", "1 h 38", "13"]
+
+  tab.click("Stagger the rests")
+  expect tab.is_visible("Overflows: 13 before, 0 now. The slowest buses now leave first.")
+  expect tab.texts(forecast)[1..] == ["6 of 6", "06:57", "2 min", "0"]
+
+  break_down(tab, "Bus 6", 60)
+  expect tab.is_visible("2 fans are stranded")
+  expect tab.texts(css(".result, .ride")) == [
+    "Everyone makes the escort. The last bus is in at 07:08.",
+    "Bus 10 takes 2 at km 62, by 22:51",
+  ]
+  tab.click("Send this rescue")
+  expect tab.is_visible("Help is on the way") and tab.is_visible("6 of 6")
+
+  tab.click("Print bus sheets")
+  expect (tab.count(css(".sheet")), tab.count(css(".box"))) == (12, 6)
+  expect tab.texts(css("[aria-label='Sheet for Bus 6'] .ending")) == ["Broke down at km 62."]
+  expect tab.texts(css("[aria-label='Sheet for Bus 10'] .call"))
+    == ["Pick up 2 at km 62, by 22:51: Silva family (2)"]
+}
 
 test "the clock runs at the chosen pace, and pauses" {
   tab = open_tab("/")
